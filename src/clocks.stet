@@ -1,0 +1,88 @@
+// Times, and the table of clock changes that turns them into a household's local time.
+import time
+
+pub const minutes_per_day = 24 * 60
+
+// A time that may come from outside, in minutes since 1970 began in UTC. It ends with the year
+// 9997, which leaves room to search a year ahead and still have a date to print.
+pub type Instant = Int where 0 <= it < 2_932_167 * minutes_per_day
+
+// A time that's worked out from an Instant, in the same units.
+pub type Minute = Int where 0 <= it < 2_932_890 * minutes_per_day
+
+// How many minutes a clock is ahead of UTC.
+pub type Offset = Int where -minutes_per_day < it < minutes_per_day
+
+// What a clock on the wall shows, in minutes since it showed the start of 1970.
+pub type WallTime = Int where -minutes_per_day < it < 2_932_891 * minutes_per_day
+
+// From the minute `at` onward, the clocks keep this offset.
+pub data Change { at: Instant, offset: Offset }
+
+pub type ClockTable { pub readonly first_offset: Offset, pub readonly changes: List<Change> = [] }
+  claim every later in 0..@changes.size {
+    every earlier in 0..later { @changes[earlier].at < @changes[later].at }
+  }
+
+pub table ChangeError | message: Str {
+  out_of_range        | "the year has to be from 1970 to 9997"
+  out_of_order        | "this change isn't later than the one before it"
+}
+
+pub fn ClockTable.new(first_offset: Offset) -> ClockTable { ClockTable { first_offset } }
+
+// Adds a change the way that it's announced: when the clocks reach `wall`, they move to `offset`.
+pub fn ClockTable.add_change(edit self, wall: WallTime, offset: Offset) {
+  previous = @changes.last()
+  at = Instant.of(wall - (previous?.offset else @first_offset)) else fail ChangeError.out_of_range
+  if previous is some(change) and at <= change.at { fail ChangeError.out_of_order }
+  @changes.push(Change { at, offset })
+}
+
+pub fn ClockTable.offset_at(self, minute: Minute) -> Offset {
+  // The offset is that of the latest change that has happened, if any has.
+  claim if @changes.all(change => minute < change.at) { result == @first_offset }
+  claim every change in @changes {
+    if change.at <= minute and not @changes.any(other => change.at < other.at <= minute) {
+      result == change.offset
+    }
+  }
+
+  latest = @changes.find_last_where(change => change.at <= minute) else return @first_offset
+  @changes[latest].offset
+}
+
+pub fn ClockTable.wall_time(self, minute: Minute) -> WallTime { minute + @offset_at(minute) }
+
+// Returns none if the date is outside the years that an Instant covers.
+pub fn midnight(date: time.Date) -> Instant? { Instant.of(date.day_number() * minutes_per_day) }
+
+fn date_of(wall: WallTime) -> time.Date {
+  time.Date.from_day_number(wall.floor_div(minutes_per_day))
+}
+
+pub const weekday_names: [Str; 7] = [
+  "Monday", "Tuesday", "Wednesday", "Thursday", "Friday", "Saturday", "Sunday",
+]
+
+// Such as "Sunday 28 March 2027".
+pub fn date_text(wall: WallTime) -> Text {
+  date = date_of(wall)
+  "{weekday_names[date.weekday() - 1]} {date.day} {time.month_names[date.month - 1]} {date.year}"
+}
+
+// Such as "07:30".
+pub fn time_text(wall: WallTime) -> Text { hours_and_minutes(wall.floor_mod(minutes_per_day)) }
+
+// Such as "2027-03-28 07:30 UTC".
+pub fn utc_text(minute: Minute) -> Text { "{date_of(minute)} {time_text(minute)} UTC" }
+
+// Such as "UTC-03:00".
+pub fn offset_text(offset: Offset) -> Text {
+  sign = if offset < 0 { "-" } else { "+" }
+  "UTC{sign}{hours_and_minutes(offset.abs())}"
+}
+
+fn hours_and_minutes(minutes: Int) -> Text {
+  "{(minutes / 60).zero_pad(2)}:{(minutes % 60).zero_pad(2)}"
+}

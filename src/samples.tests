@@ -1,0 +1,9 @@
+// Values that several modules' tests share.
+import time
+import ./clocks { Instant }
+
+// Reads a time such as "2027-03-28 07:30".
+pub fn at(text: Str) -> Instant {
+  moment = time.parse("{text.replace(" ", "T")}:00Z") else panic("not a time")
+  moment.seconds() / 60
+}
