@@ -1,0 +1,57 @@
+// A household's ratings of its hours, and what a call at a given time would cost it.
+import unicode
+import ./clocks { ClockTable, Minute, WallTime }
+
+pub const call_minutes = 60
+pub const hours_per_week = 7 * 24
+pub const max_points = 1_000_000
+
+pub type Points = Int where 0 <= it <= max_points
+
+// When a call starts. The whole call has to fit in the range of a Minute.
+pub type Start = Minute where it < 2_932_889 * clocks.minutes_per_day
+
+// How the record names a household, so that retyping its name in another case loses nothing.
+pub type Id = Text
+
+pub data Household {
+  name: Text,
+  clock: ClockTable,
+  // The points for each local hour from the start of Monday. An impossible hour has none.
+  ratings: [Points?; hours_per_week],
+}
+
+pub fn id_of(name: Str) -> Id { unicode.name_key(name) }
+
+pub fn Household.id(self) -> Id { id_of(@name) }
+
+fn hour_of_week(wall: WallTime) -> Int {
+  claim 0 <= result < hours_per_week
+
+  // 1970 began on a Thursday, three days into its week.
+  (wall.floor_div(60) + 3 * 24).floor_mod(hours_per_week)
+}
+
+// Returns the points for the local hour that this minute is in, or none if that's impossible.
+pub fn Household.rating_at(self, minute: Minute) -> Points? {
+  @ratings[hour_of_week(@clock.wall_time(minute))]
+}
+
+// Returns what a call costs this household, or none if it can't be invited. A call can touch
+// several local hours, where a zone is half an hour off or the clocks change, and the worst counts.
+pub fn Household.cost(self, start: Start) -> Points? {
+  claim (result is none) == any minute in start..start + call_minutes { @rating_at(minute) is none }
+  claim if result is some(cost) {
+    every minute in start..start + call_minutes {
+      @rating_at(minute) is some(points) and points <= cost
+    }
+  }
+
+  claim if result is some(cost) {
+    any minute in start..start + call_minutes { @rating_at(minute) == cost }
+  }
+
+  var worst = try @rating_at(start)
+  for minute in start + 1..start + call_minutes { worst = max(worst, try @rating_at(minute)) }
+  worst
+}
