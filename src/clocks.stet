@@ -57,6 +57,20 @@ pub fn ClockTable.wall_time(self, minute: Minute) -> WallTime { minute + @offset
 // Returns none if the date is outside the years that an Instant covers.
 pub fn midnight(date: time.Date) -> Instant? { Instant.of(date.day_number() * minutes_per_day) }
 
+// Reads a time from "00:00" to "23:59" as minutes.
+pub fn parse_time(text: Str) -> Offset? {
+  if text.size != 5 { return none }
+  parsed = try time.TimeOfDay.parse(text)
+  parsed.hour * 60 + parsed.minute
+}
+
+// Reads "2027-03-28" and "07:30".
+pub fn parse_date_and_time(date: Str, hour: Str) -> Instant? {
+  day_start = try midnight(try time.Date.parse(date))
+  minutes = try parse_time(hour)
+  Instant.of(day_start + minutes)
+}
+
 fn date_of(wall: WallTime) -> time.Date {
   time.Date.from_day_number(wall.floor_div(minutes_per_day))
 }

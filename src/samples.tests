@@ -7,3 +7,7 @@ pub fn at(text: Str) -> Instant {
   moment = time.parse("{text.replace(" ", "T")}:00Z") else panic("not a time")
   moment.seconds() / 60
 }
+
+const example_bytes: [u8] = embed "../family.example.txt"
+
+pub fn example_file() -> Text { example_bytes.utf8_lossy() }

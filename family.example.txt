@@ -1,0 +1,49 @@
+# Copy this to family.txt, and let each household correct its own part.
+#
+#   clock OFFSET              the household's offset before its first change
+#   change DATE TIME OFFSET   when its clocks reach this time, they move to this offset
+#   hours DAYS FROM-TO POINTS what a call costs it then, or `impossible`
+#
+# Here 0 is easy, 1 is a nuisance, 2 is awkward and 3 hurts. An hour that isn't rated is impossible.
+
+household Beirut
+clock UTC+02:00
+change 2027-03-28 00:00 UTC+03:00
+change 2027-10-31 00:00 UTC+02:00
+hours daily   23-07 impossible
+hours daily   07-09 1
+hours daily   09-21 0
+hours daily   21-22 1
+hours daily   22-23 2
+
+household Montreal
+clock UTC-05:00
+change 2027-03-14 02:00 UTC-04:00
+change 2027-11-07 02:00 UTC-05:00
+hours daily   23-06 impossible
+hours daily   06-07 3
+hours mon-fri 07-17 impossible  # school and work
+hours sat-sun 07-08 2
+hours sat-sun 08-17 0
+hours daily   17-22 0
+hours daily   22-23 1
+
+household São Paulo
+clock UTC-03:00
+hours daily   00-07 impossible
+hours daily   07-09 1
+hours mon-fri 09-18 1
+hours sat-sun 09-18 0
+hours daily   18-23 0
+hours daily   23-24 2
+
+household Sydney
+clock UTC+11:00
+change 2027-04-04 03:00 UTC+10:00
+change 2027-10-03 02:00 UTC+11:00
+hours daily   00-06 impossible
+hours daily   06-07 3
+hours daily   07-08 2
+hours daily   08-22 0
+hours daily   22-23 1
+hours daily   23-24 2

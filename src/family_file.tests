@@ -1,0 +1,83 @@
+import ./samples { at, example_file }
+
+// Reads a file in which these lines, from line 6 on, belong to the second household.
+fn parse_with(lines: Str) -> List<Household> {
+  parse("household A\nclock UTC+00:00\nhours daily 00-24 0\nhousehold B\nclock UTC+00:00\n{lines}")
+}
+
+fn possible_hours(lines: Str) -> List<Int> {
+  ratings = parse_with(lines)[1].ratings
+  List.filled_by(hours_per_week, hour => hour).filter(hour => ratings[hour] is not none)
+}
+
+test "the example is read" {
+  family = parse(example_file())
+  expect family.map(household => household.name) == ["Beirut", "Montreal", "São Paulo", "Sydney"]
+  expect family[1].clock.first_offset == -300
+  expect family[1].clock.changes.map(change => change.at)
+    == [at("2027-03-14 07:00"), at("2027-11-07 06:00")]
+  expect family.map(household => household.cost(at("2027-01-09 20:00"))) == [2, 0, 0, 2]
+  expect family[1].cost(at("2027-01-08 20:00")) is none
+}
+
+test "a file from Windows is read the same way" {
+  expect parse("\u{feff}" + example_file().replace("\n", "\r\n")) == parse(example_file())
+}
+
+test "ranges may pass midnight and the end of the week, and unrated hours are impossible" {
+  expect possible_hours("hours mon 7-9 1") == [7, 8]
+  expect possible_hours("hours sun 23-02 1") == [0, 1, 167]
+  expect possible_hours("hours Sun-Mon,wed 23-00 1") == [23, 71, 167]
+  expect possible_hours("hours daily 00-24 impossible") == []
+}
+
+test "a later line can't undo an impossible hour" {
+  expect parse_with("hours daily 23-07 impossible\nhours tue 06-08 1") fails Mistake {
+    line: 7,
+    message: "B has already rated Tuesday 06:00",
+  }
+}
+
+test "a bad line is refused, with its number" {
+  line = each(
+    "hours mon 07-09 1.5",
+    "hours mon 07-09 -1",
+    "hours mon 07-09 1000001",
+    "hours mon 07-09",
+    "hours mon 07-07 1",
+    "hours mon 24-01 1",
+    "hours mon 07-25 1",
+    "hours mon 7 1",
+    "hours monday 07-09 1",
+    "hours mon- 07-09 1",
+    "hours mon,mon 07-09 1",
+    "clock UTC+01:00",
+    "change 2027-02-29 02:00 UTC+01:00",
+    "change 2027-03-28 24:00 UTC+01:00",
+    "change 1969-03-28 02:00 UTC+01:00",
+    "change 2027-03-28 02:00 UTC+24:00",
+    "change 2027-03-28 02:00 +1",
+    "household",
+    "household a",
+    "household \u{1b}[2J",
+    "hello",
+  )
+  expect parse_with("{line}\nhours sun 07-09 1") fails Mistake { line: 6, .. }
+}
+
+test "a file has to be complete" {
+  expect parse("") fails Mistake { line: none, .. }
+  expect parse("household A\nclock UTC+00:00\nhours mon 1-2 0") fails Mistake { line: none, .. }
+  expect parse("clock UTC+00:00") fails Mistake { line: 1, .. }
+  expect parse("household A\nchange 2027-03-28 02:00 UTC+01:00") fails Mistake { line: 2, .. }
+  expect parse("household A") fails Mistake { line: 1, message: "A has no clock line" }
+  expect parse_with("") fails Mistake { line: 4, message: "B has no hours lines" }
+}
+
+test "a damaged file is read or refused, without a panic" (position: u16, new_byte: u8?) {
+  var damaged = example_file().into_bytes()
+  index = Int(position) % damaged.size
+  if new_byte is some(byte) { damaged[index] = byte } else { damaged.truncate(index) }
+  family = parse(damaged.utf8_lossy()) catch _ { return }
+  expect family.size >= 2
+}
