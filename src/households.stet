@@ -55,3 +55,13 @@ pub fn Household.cost(self, start: Start) -> Points? {
   for minute in start + 1..start + call_minutes { worst = max(worst, try @rating_at(minute)) }
   worst
 }
+
+// Returns the most points that this household gives any hour, or 0 if no hour is possible.
+pub fn Household.worst_rating(self) -> Points {
+  var worst: Points = 0
+  for rating in @ratings {
+    if rating is some(points) { worst = max(worst, points) }
+  }
+
+  worst
+}

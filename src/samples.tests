@@ -1,6 +1,8 @@
 // Values that several modules' tests share.
 import time
 import ./clocks { Instant }
+import ./family_file
+import ./households { Household }
 
 // Reads a time such as "2027-03-28 07:30".
 pub fn at(text: Str) -> Instant {
@@ -11,3 +13,5 @@ pub fn at(text: Str) -> Instant {
 const example_bytes: [u8] = embed "../family.example.txt"
 
 pub fn example_file() -> Text { example_bytes.utf8_lossy() }
+
+pub fn example_family() -> List<Household> { family_file.parse(example_file()) }
