@@ -1,25 +1,41 @@
 // The `turns` command. Only this module reads files, prints or looks at the time.
 import cli
 import io
+import json
 import system
 import time
 import ./clocks { Instant }
+import ./commands
 import ./family_file
 import ./households { Household }
+import ./planner
+import ./records { Record }
 import ./reports
 
 // Chooses the next family call across time zones, and remembers who came.
 data Options {
   family: cli.File?,  // the households' hours and clock changes (default: family.txt)
+  calls: cli.File?,   // the saved record of calls (default: calls.json)
+  now: Text?,         // act as if it were this time, such as 2027-01-09T21:00:00Z
   command: Command,
 }
 
 type Command =
+  | plan(PlanOptions)       // choose the next call, and print its invitation
+  | invite                  // print the invitation again
   | hours(date: time.Date)  // show what each hour of a UTC day would cost each household
 
-Options is cli.Cli { command as "COMMAND" }
+data PlanOptions {
+  from: time.Date?,        // the first UTC day to look at (default: 24 hours from now)
+  days: planner.Days = 7,  // how many days to look at
+}
 
-type Failure = bad_input(Text) | not_written(Text)
+Options is cli.Cli { now as "--now TIME", command as "COMMAND" }
+PlanOptions is cli.Cli { from as "--from DATE" }
+
+type Failure = bad_input(Text) | not_saved(Text)
+
+const year_out_of_range = "the year has to be from 1970 to 9997"
 
 fn read_family(options: Options) -> List<Household> {
   path: Path = if options.family is some(file) { file.path() } else { "family.txt" }
@@ -30,14 +46,69 @@ fn read_family(options: Options) -> List<Household> {
   }
 }
 
+fn record_path(options: Options) -> Path {
+  if options.calls is some(file) { file.path() } else { "calls.json" }
+}
+
+// A missing record is an empty one. A damaged record isn't, since saving would then erase it.
+fn decode_record(path: Path, contents: [u8]?) -> Record {
+  saved = contents else return Record()
+  json.decode_saved<Record>(saved) catch e {
+    fail Failure.bad_input("{path} isn't a valid record: {e}")
+  }
+}
+
+fn read_record(path: Path) -> Record {
+  contents = io.read(path) catch e {
+    if e.reason is :missing { return Record() }
+    fail Failure.bad_input(e.unquoted())
+  }
+
+  decode_record(path, contents)
+}
+
+// Every change to the record goes through here. Other runs wait their turn, and nothing is printed
+// until the change has been saved.
+fn change_record(path: Path, change: pure fn(edit Record) -> Text fails commands.Refused) -> Text {
+  var output = ""
+  io.update(path, contents => {
+    var record = decode_record(path, contents)
+    output = change(edit record)
+    concat([json.pretty(json.encode(record)), "\n"])
+  }) catch io.Error(e) {
+    fail Failure.not_saved("couldn't update the record: {e.unquoted()}")
+  }
+
+  output
+}
+
 fn start_of(date: time.Date) -> Instant {
-  clocks.midnight(date) else fail Failure.bad_input("the year has to be from 1970 to 9997")
+  clocks.midnight(date) else fail Failure.bad_input(year_out_of_range)
+}
+
+fn current_time(options: Options) -> Instant {
+  moment = if options.now is some(text) {
+    time.parse(text) else fail Failure.bad_input("--now needs a time like 2027-01-09T21:00:00Z")
+  } else {
+    Clock.now()
+  }
+
+  Instant.of(moment.seconds().floor_div(60)) else fail Failure.bad_input(year_out_of_range)
 }
 
 // Returns what to print.
 fn run(options: Options) -> Text {
   family = read_family(options)
+  path = record_path(options)
+  now = current_time(options)
   match options.command {
+    :plan(search) => {
+      first_day: Instant? = if search.from is some(date) { start_of(date) } else { none }
+      change_record(path, (edit record) => {
+        commands.plan(edit record, family, now, first_day, search.days)
+      })
+    }
+    :invite => commands.invite(read_record(path), family)
     :hours(date) => reports.hours(family, start_of(date))
   }
 }
@@ -50,8 +121,9 @@ fn main() -> u8 {
   options = cli.read<Options>("turns") catch e { return cli.report(e) }
   output = run(options) catch failure {
     return match failure {
-      :bad_input(message) => report_error(2, message)
-      :not_written(message) => report_error(3, message)
+      commands.Refused(refused) => report_error(1, refused.message)
+      Failure(:bad_input(message)) => report_error(2, message)
+      Failure(:not_saved(message)) => report_error(3, message)
     }
   }
 

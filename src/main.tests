@@ -1,5 +1,5 @@
 // These tests run the real main on a simulated machine.
-import server/scenarios { CommandResult, run_command, write_file }
+import server/scenarios { CommandResult, read_file, run_command, write_file }
 import ./samples { example_file }
 
 fn with_example(scene: fn()) {
@@ -28,5 +28,67 @@ test "bad input is explained" with scenarios {
     expect run_command("hours 2027-01-09 --family gone.txt")
       == failure(2, "gone.txt: no such file or folder")
     expect run_command("hours 1969-01-09") == failure(2, "the year has to be from 1970 to 9997")
+  })
+}
+
+const plan_saturday = "plan --from 2027-01-09 --now 2027-01-07T08:00:00Z"
+
+const first_invitation = """
+  You're invited to family call 1, for an hour from 2027-01-09 12:00 UTC.
+    Beirut     Saturday 9 January 2027  14:00 (UTC+02:00)  0 points
+    Montreal   Saturday 9 January 2027  07:00 (UTC-05:00)  2 points
+    São Paulo  Saturday 9 January 2027  09:00 (UTC-03:00)  0 points
+    Sydney     Saturday 9 January 2027  23:00 (UTC+11:00)  2 points
+
+  """
+
+test "a plan is saved, and its invitation can be printed again" with scenarios {
+  with_example(() => {
+    expect run_command("invite") == failure(1, "no call is open, so plan one first")
+    expect run_command(plan_saturday) == CommandResult { stdout: first_invitation }
+    expect run_command("invite") == CommandResult { stdout: first_invitation }
+    expect run_command(plan_saturday)
+      == failure(1, "call 1 is still open, so record who came or cancel it first")
+  })
+}
+
+test "a plan gives a day's notice, unless it's asked for today" with scenarios {
+  with_example(() => {
+    now = "--now 2027-01-09T12:30:00Z"
+    expect run_command("plan --calls a {now}").stdout.contains("2027-01-10 19:00 UTC")
+    expect run_command("plan --calls b {now} --from 2027-01-09").stdout
+      .contains("2027-01-09 19:00 UTC")
+    expect run_command("plan {now} --from 2027-01-08")
+      == failure(1, "Friday 8 January 2027 has already passed")
+  })
+}
+
+test "an invitation isn't repeated once its hour has become impossible" with scenarios {
+  with_example(() => {
+    expect run_command(plan_saturday).exit_code == 0
+    (before, after) = each(("23-24 2", "23-24 impossible"), ("UTC+11:00", "UTC+12:00"))
+    write_file("family.txt", example_file().replace(before, after))
+    expect run_command("invite")
+      == failure(1, "the family file no longer lets Sydney make call 1, so cancel it")
+  })
+}
+
+test "nothing is saved if no call can reach everyone" with scenarios {
+  with_example(() => {
+    write_file("family.txt", example_file() + "household Paris\nclock UTC+01:00\nhours tue 9-10 0")
+    period = "1 day from 2027-01-09 00:00 UTC"
+    expect run_command("{plan_saturday} --days 1")
+      == failure(1, "no call can reach everyone in the {period}; see `turns hours DATE`")
+    expect read_file("calls.json") is none
+  })
+}
+
+test "a damaged record is reported, and left alone" with scenarios {
+  with_example(() => {
+    damaged = each("", "\{}", `{"calls":[{"start":0,"invited":{"a":1.5}}]}`, `{"calls":[],"x":1}`)
+    write_file("calls.json", damaged)
+    result = run_command(each(plan_saturday, "invite"))
+    expect result.exit_code == 2 and result.stderr.contains("calls.json isn't a valid record")
+    expect read_file("calls.json") == damaged
   })
 }

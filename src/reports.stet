@@ -2,6 +2,7 @@
 import unicode
 import ./clocks { Instant }
 import ./households { Household, Points }
+import ./records { Call }
 
 fn points_text(points: Points?) -> Text {
   if points is some(amount) { "{amount}" } else { "-" }
@@ -26,3 +27,27 @@ pub fn hours(family: [Household], day_start: Instant) -> Text {
   "Local times and points on {clocks.date_text(day_start)} (UTC). A dash means impossible.\n\n"
     + unicode.format_table(rows, [])
 }
+
+// The record can name a household that has since left the family file.
+pub fn name_of(family: [Household], id: Str) -> Text {
+  household = family.first_where(each => each.id() == id) else return id
+  household.name
+}
+
+pub fn invitation(family: [Household], number: Int, call: Call) -> Text {
+  var rows = List<List<Text>>()
+  for household in family {
+    points = call.invited.get(household.id()) else continue
+    wall = household.clock.wall_time(call.start)
+
+    // The offset says which is meant, on a night when the clocks show the same time twice.
+    offset = clocks.offset_text(household.clock.offset_at(call.start))
+    local_time = "{clocks.time_text(wall)} ({offset})"
+    rows.push(["  {household.name}", clocks.date_text(wall), local_time, in_points(points)])
+  }
+
+  "You're invited to family call {number}, for an hour from {clocks.utc_text(call.start)}.\n"
+    + unicode.format_table(rows, [])
+}
+
+fn in_points(points: Int) -> Text { points.with_noun("point", "points") }
