@@ -80,3 +80,36 @@ pub fn invite(record: Record, family: [Household]) -> Text {
 
   invitations.join("\n")
 }
+
+// Records that the named households came to a call, or cancels it if there are none.
+pub fn settle(
+  edit record: Record,
+  family: [Household],
+  now: Instant,
+  number: Int,
+  names: [Text],
+  is_correction: Bool,
+) -> Text {
+  attendees = names.map(name => households.id_of(name))
+  is_new = record.settle(number, attendees, family, now, is_correction) catch refusal {
+    fail Refused { message: explain(refusal, family, number) }
+  }
+
+  if not is_new {
+    return "The record already says that about call {number}, so nothing changes.\n"
+  }
+
+  reports.attendance(family, number, record.calls[number - 1])
+}
+
+fn explain(refusal: records.Refusal, family: [Household], number: Int) -> Text {
+  match refusal {
+    :no_such_call => "there's no call {number}"
+    :not_started => "call {number} hasn't started yet"
+    :already_recorded => "call {number} was recorded differently; add --correct to replace that"
+    :unknown_household(id) => {
+      names = family.map(household => household.name).join(", ")
+      "there's no household called \"{id}\"; the family has {names}"
+    }
+  }
+}

@@ -21,14 +21,22 @@ data Options {
 }
 
 type Command =
-  | plan(PlanOptions)       // choose the next call, and print its invitation
-  | invite                  // print the invitation again
+  | plan(PlanOptions)  // choose the next call, and print its invitation
+  | invite  // print the invitation again
+  | record(call: Int, households: Names, SettleOptions)  // record who came to a call
+  | cancel(call: Int, SettleOptions)  // record that a call is off, or that nobody came
   | hours(date: time.Date)  // show what each hour of a UTC day would cost each household
 
 data PlanOptions {
   from: time.Date?,        // the first UTC day to look at (default: 24 hours from now)
   days: planner.Days = 7,  // how many days to look at
 }
+
+data SettleOptions {
+  correct: Bool,  // replace what was recorded for this call
+}
+
+type Names = List<Text> where it.size > 0
 
 Options is cli.Cli { now as "--now TIME", command as "COMMAND" }
 PlanOptions is cli.Cli { from as "--from DATE" }
@@ -109,6 +117,12 @@ fn run(options: Options) -> Text {
       })
     }
     :invite => commands.invite(read_record(path), family)
+    :record(call, names, how) => change_record(path, (edit record) => {
+      commands.settle(edit record, family, now, call, names, how.correct)
+    })
+    :cancel(call, how) => change_record(path, (edit record) => {
+      commands.settle(edit record, family, now, call, [], how.correct)
+    })
     :hours(date) => reports.hours(family, start_of(date))
   }
 }

@@ -92,3 +92,70 @@ test "a damaged record is reported, and left alone" with scenarios {
     expect read_file("calls.json") == damaged
   })
 }
+
+const after_the_call = "--now 2027-01-09T22:00:00Z"
+
+test "who came is recorded once, and can be corrected" with scenarios {
+  with_example(() => {
+    expect run_command(plan_saturday).exit_code == 0
+    expect run_command("record 1 beirut 'São Paulo' SYDNEY {after_the_call}").stdout == """
+      Call 1, at 2027-01-09 12:00 UTC, is recorded.
+        Beirut     came         0 points
+        São Paulo  came         0 points
+        Sydney     came         2 points
+        Montreal   didn't come  not charged
+
+      """
+
+    saved = read_file("calls.json")
+    expect run_command("record 1 Sydney Beirut 'São Paulo' {after_the_call}") == CommandResult {
+      stdout: "The record already says that about call 1, so nothing changes.\n",
+    }
+
+    expect run_command(each("cancel 1", "record 1 Beirut {after_the_call}"))
+      == failure(1, "call 1 was recorded differently; add --correct to replace that")
+    expect read_file("calls.json") == saved
+    expect run_command("cancel 1 --correct").stdout
+      == "Call 1 is canceled, and nobody is charged.\n"
+  })
+}
+
+test "attendance that can't be right is refused" with scenarios {
+  with_example(() => {
+    expect run_command(plan_saturday).exit_code == 0
+    expect run_command("record 1 Beirut --now 2027-01-09T11:59:59Z")
+      == failure(1, "call 1 hasn't started yet")
+    expect run_command("record 2 Beirut {after_the_call}") == failure(1, "there's no call 2")
+    expect run_command("record 1 Beirut Sidney {after_the_call}") == failure(
+      1,
+      `there's no household called "sidney"; the family has Beirut, Montreal, São Paulo, Sydney`,
+    )
+    expect run_command("record 1 {after_the_call}").exit_code == 2
+    expect run_command("invite").stdout == first_invitation
+  })
+}
+
+table Writer | arguments: Str {
+  plan       | "plan --from 2027-01-16 --days 1 --now 2027-01-09T22:00:00Z"
+  record     | "record 1 Beirut Sydney --now 2027-01-09T22:00:00Z"
+  cancel     | "cancel 1"
+}
+
+test "two commands at once act as if one ran after the other" with scenarios {
+  with_example(() => {
+    expect run_command("{plan_saturday} --days 1").exit_code == 0
+    second = each(Writer.plan.arguments, Writer.record.arguments, Writer.cancel.arguments, "invite")
+    scenarios.check_concurrent(each(Writer.all).arguments, second)
+  })
+}
+
+test "whatever fails, the record is the old one or the new one" with scenarios {
+  with_example(() => {
+    writer = each(Writer.all)
+    if writer is not :plan {
+      expect run_command("{plan_saturday} --days 1").exit_code == 0
+    }
+
+    scenarios.check_all_or_nothing(writer.arguments)
+  })
+}

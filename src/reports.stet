@@ -51,3 +51,23 @@ pub fn invitation(family: [Household], number: Int, call: Call) -> Text {
 }
 
 fn in_points(points: Int) -> Text { points.with_noun("point", "points") }
+
+// Says who came to a settled call, and what each was charged.
+pub fn attendance(family: [Household], number: Int, call: Call) -> Text {
+  came = call.came else panic("the call has been settled")
+  if came.is_empty() { return "Call {number} is canceled, and nobody is charged.\n" }
+
+  var rows = List<List<Text>>()
+  for id, points in came {
+    how = if call.invited.has(id) { "came" } else { "came uninvited" }
+    rows.push(["  {name_of(family, id)}", how, in_points(points)])
+  }
+
+  for id, _ in call.invited {
+    if not came.has(id) {
+      rows.push(["  {name_of(family, id)}", "didn't come", "not charged"])
+    }
+  }
+
+  "Call {number}, at {clocks.utc_text(call.start)}, is recorded.\n" + unicode.format_table(rows, [])
+}
