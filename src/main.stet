@@ -25,6 +25,7 @@ type Command =
   | invite  // print the invitation again
   | record(call: Int, households: Names, SettleOptions)  // record who came to a call
   | cancel(call: Int, SettleOptions)  // record that a call is off, or that nobody came
+  | status  // show who has borne the most, and who hasn't spoken with whom
   | hours(date: time.Date)  // show what each hour of a UTC day would cost each household
 
 data PlanOptions {
@@ -123,6 +124,7 @@ fn run(options: Options) -> Text {
     :cancel(call, how) => change_record(path, (edit record) => {
       commands.settle(edit record, family, now, call, [], how.correct)
     })
+    :status => reports.status(family, read_record(path))
     :hours(date) => reports.hours(family, start_of(date))
   }
 }

@@ -10,6 +10,9 @@ pub data Slot { start: Start, costs: List<Points?> }
 
 pub type Plan = single(Slot)
 
+// Two households, by their positions in the family.
+pub data Pair { a: Size, b: Size, last_spoke: Start? }
+
 // What a plan asks of the family. The lesser of two is the better: first by the total of its
 // points, and then by the points that fall on those who have borne the most, the next most and
 // so on. Households that have borne the same count together, so their order doesn't matter.
@@ -26,6 +29,23 @@ pub fn Plan.calls(self) -> List<Slot> {
   match self {
     :single(call) => [call]
   }
+}
+
+// The longer a pair has gone without speaking, the greater this is.
+fn Pair.urgency(self) -> Int {
+  if @last_spoke is some(start) { -start } else { 1 }
+}
+
+// Lists every pair of households, beginning with those that have gone longest without speaking.
+pub fn pairs(family: [Household], record: Record) -> List<Pair> {
+  var found = List<Pair>()
+  for a in 0..family.size {
+    for b in a + 1..family.size {
+      found.push(Pair { a, b, last_spoke: record.last_spoke(family[a].id(), family[b].id()) })
+    }
+  }
+
+  found.sorted_by(pair => -pair.urgency())
 }
 
 fn slot_at(family: [Household], start: Start) -> Slot {

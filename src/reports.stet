@@ -2,7 +2,8 @@
 import unicode
 import ./clocks { Instant }
 import ./households { Household, Points }
-import ./records { Call }
+import ./planner
+import ./records { Call, Record }
 
 fn points_text(points: Points?) -> Text {
   if points is some(amount) { "{amount}" } else { "-" }
@@ -70,4 +71,49 @@ pub fn attendance(family: [Household], number: Int, call: Call) -> Text {
   }
 
   "Call {number}, at {clocks.utc_text(call.start)}, is recorded.\n" + unicode.format_table(rows, [])
+}
+
+pub fn status(family: [Household], record: Record) -> Text {
+  "Borne so far, most first:\n{burdens(family, record)}\n"
+    + "Last spoke, longest ago first:\n{silences(family, record)}\n"
+    + open_calls(record)
+}
+
+fn burdens(family: [Household], record: Record) -> Text {
+  // Listing the households that only the record knows shows when a rename has stranded points.
+  var ids = Set.of(family.map(household => household.id()))
+  for call in record.calls {
+    if call.came is some(came) { ids.extend(came.keys()) }
+  }
+
+  var rows = List<List<Text>>()
+  for id in ids.keys().sorted_by(each => -record.borne(each)) {
+    calls = record.calls.count(call => call.was_attended_by(id)).with_noun("call", "calls")
+    var row: List<Text> = ["  {name_of(family, id)}", in_points(record.borne(id)), calls]
+    if not family.any(household => household.id() == id) { row.push("not in the family file") }
+    rows.push(row)
+  }
+
+  unicode.format_table(rows, [])
+}
+
+fn silences(family: [Household], record: Record) -> Text {
+  var rows = List<List<Text>>()
+  for pair in planner.pairs(family, record) {
+    when = if pair.last_spoke is some(start) { clocks.utc_text(start) } else { "never" }
+    rows.push(["  {family[pair.a].name} and {family[pair.b].name}", when])
+  }
+
+  unicode.format_table(rows, [])
+}
+
+fn open_calls(record: Record) -> Text {
+  var text = ""
+  for index, call in record.calls {
+    if call.is_open() {
+      text += "Call {index + 1}, at {clocks.utc_text(call.start)}, is open.\n"
+    }
+  }
+
+  if text.is_empty() { "No call is open.\n" } else { text }
 }
