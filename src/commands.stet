@@ -1,8 +1,8 @@
 // What each command does to the record, and what it tells the user.
-import ./clocks { Instant }
+import ./clocks { Instant, Minute }
 import ./households { Household, Id, Points }
 import ./planner { Days, Slot }
-import ./records { Record }
+import ./records { Call, Record }
 import ./reports
 
 // The request made sense, but can't be carried out as things stand.
@@ -30,6 +30,14 @@ fn search_start(first_day: Instant?, now: Instant) -> Instant {
   Instant.of(now + clocks.minutes_per_day) else fail Refused { message: "it's too late in 9997" }
 }
 
+// A table that has run out would put an invitation an hour off, perhaps in an impossible hour.
+fn check_clock_tables(family: [Household], last_minute: Minute) {
+  if family.first_where(each => not each.knows_time_at(last_minute)) is some(household) {
+    until = clocks.date_text(household.clock.wall_time(last_minute))
+    fail Refused { message: "{household.name}'s table of clock changes has to reach {until}" }
+  }
+}
+
 pub fn plan(
   edit record: Record,
   family: [Household],
@@ -45,6 +53,8 @@ pub fn plan(
   }
 
   from = search_start(first_day, now)
+  last_start = from + days * clocks.minutes_per_day - 1
+  check_clock_tables(family, last_start + households.call_minutes - 1)
   chosen = planner.choose(family, record, from, days) else {
     period = "{days.with_noun("day", "days")} from {clocks.utc_text(from)}"
     fail Refused { message: "no call can reach everyone in the {period}; see `turns hours DATE`" }
@@ -54,28 +64,33 @@ pub fn plan(
   invite(record, family)
 }
 
-// Returns the invitations to the open calls. The family file may have changed since they were
-// planned, so this looks again at whether each household can come.
+// The family file may have changed since a call was planned, so this looks again at whether each
+// household can come.
+fn check_guests(family: [Household], number: Int, call: Call) {
+  for id, _ in call.invited {
+    household = family.first_where(each => each.id() == id)
+    if household is some(guest) and guest.cost(call.start) is not none { continue }
+    name = reports.name_of(family, id)
+    fail Refused {
+      message: "the family file no longer lets {name} make call {number}, so cancel it",
+    }
+  }
+}
+
+// Returns the invitations to the open calls.
 pub fn invite(record: Record, family: [Household]) -> Text {
   var invitations = List<Text>()
   for index, call in record.calls {
     if not call.is_open() { continue }
-    for id, _ in call.invited {
-      if not family.any(
-        household => household.id() == id and household.cost(call.start) is not none
-      ) {
-        name = reports.name_of(family, id)
-        fail Refused {
-          message: "the family file no longer lets {name} make call {index + 1}, so cancel it",
-        }
-      }
-    }
-
+    check_guests(family, index + 1, call)
     invitations.push(reports.invitation(family, index + 1, call))
   }
 
-  if invitations.is_empty() {
-    fail Refused { message: "no call is open, so plan one first" }
+  // Only one plan is open at a time, so two open calls are a linked pair.
+  match record.calls.filter(call => call.is_open()) {
+    [] => fail Refused { message: "no call is open, so plan one first" }
+    [first, second] => invitations.insert(0, reports.link(family, first, second))
+    else => {}
   }
 
   invitations.join("\n")

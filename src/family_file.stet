@@ -1,5 +1,6 @@
 // Reads the file in which each household gives its clock changes and rates its hours. README.md
 // describes the format.
+import time
 import unicode
 import ./clocks { ClockTable, Offset, WallTime }
 import ./households { Household, Points, hours_per_week }
@@ -14,6 +15,7 @@ type Draft {
   name: Text,
   line: Int,
   clock: ClockTable? = none,
+  known_through: time.Date? = none,
   // By hour of the week. An hour that's rated as impossible is here, and has no points.
   ratings: Map<Int, Points?> = Map(),
 }
@@ -47,16 +49,18 @@ fn read_line(edit drafts: List<Draft>, words: [Str], line: Int) {
   match words {
     ["clock", offset] => draft.set_clock(parse_offset(offset))
     ["change", date, hour, offset] => draft.add_change(parse_wall(date, hour), parse_offset(offset))
+    ["through", date] => draft.set_known_through(date)
     ["hours", days, hours, rating] => draft.rate(days, hours, parse_rating(rating))
     else => fail BadLine { message: "expected {expected_form(keyword)}" }
   }
 }
 
 table expected_form(keyword: Str) -> Str {
-  "clock"  => "a line like `clock UTC+02:00`"
-  "change" => "a line like `change 2027-03-28 00:00 UTC+03:00`"
-  "hours"  => "a line like `hours mon-fri 07-09 2`"
-  else     => "a line that starts with household, clock, change or hours"
+  "clock"   => "a line like `clock UTC+02:00`"
+  "change"  => "a line like `change 2027-03-28 00:00 UTC+03:00`"
+  "through" => "a line like `through 2028-03-25`"
+  "hours"   => "a line like `hours mon-fri 07-09 2`"
+  else      => "a line that starts with household, clock, change, through or hours"
 }
 
 fn new_name(drafts: [Draft], words: [Str]) -> Text {
@@ -86,6 +90,16 @@ fn Draft.add_change(edit self, wall: WallTime, offset: Offset) {
   clock.add_change(wall, offset) catch e { fail BadLine { message: e.message } }
 }
 
+fn Draft.set_known_through(edit self, word: Str) {
+  if @known_through is not none {
+    fail BadLine { message: "{@name} already has a through line" }
+  }
+
+  date = time.Date.parse(word)
+    else fail BadLine { message: "expected a date like 2028-03-25, not {word}" }
+  @known_through = date
+}
+
 // No line may override another, or it could quietly undo an hour that was marked impossible.
 fn Draft.rate(edit self, days: Str, hours: Str, rating: Points?) {
   (from, until) = parse_hours(hours)
@@ -111,7 +125,7 @@ fn Draft.finish(self) -> Household {
   // An hour that isn't rated stays impossible.
   var ratings: [Points?; hours_per_week] = [none; hours_per_week]
   for index, rating in @ratings { ratings[index] = rating }
-  Household { name: @name, clock, ratings }
+  Household { name: @name, clock, known_through: @known_through, ratings }
 }
 
 // Reads "UTC+02:00" or "UTC-03:30".

@@ -60,6 +60,7 @@ test "a bad line is refused, with its number" {
     "household",
     "household a",
     "household \u{1b}[2J",
+    "through 2028-02-30",
     "hello",
   )
   expect parse_with("{line}\nhours sun 07-09 1") fails Mistake { line: 6, .. }

@@ -1,4 +1,5 @@
 // A household's ratings of its hours, and what a call at a given time would cost it.
+import time
 import unicode
 import ./clocks { ClockTable, Minute, WallTime }
 
@@ -17,6 +18,8 @@ pub type Id = Text
 pub data Household {
   name: Text,
   clock: ClockTable,
+  // The last local day for which the clock table is complete, if it doesn't hold forever.
+  known_through: time.Date? = none,
   // The points for each local hour from the start of Monday. An impossible hour has none.
   ratings: [Points?; hours_per_week],
 }
@@ -24,6 +27,12 @@ pub data Household {
 pub fn id_of(name: Str) -> Id { unicode.name_key(name) }
 
 pub fn Household.id(self) -> Id { id_of(@name) }
+
+// Returns false if the household's table runs out too early to tell its time at this minute.
+pub fn Household.knows_time_at(self, minute: Minute) -> Bool {
+  last_day = @known_through else return true
+  @clock.wall_time(minute).floor_div(clocks.minutes_per_day) <= last_day.day_number()
+}
 
 fn hour_of_week(wall: WallTime) -> Int {
   claim 0 <= result < hours_per_week

@@ -1,4 +1,3 @@
-import time
 import ./samples { at }
 
 // Only Sunday's hours from 01:00 to 04:00 are possible, and they cost 3, 2 and 1.

@@ -83,6 +83,15 @@ test "nothing is saved if no call can reach everyone" with scenarios {
   })
 }
 
+test "no call is planned past the end of a clock table" with scenarios {
+  with_example(() => {
+    plan_in_march = "plan --from 2028-03-05 --now 2028-03-01T00:00:00Z"
+    expect run_command("{plan_in_march} --days 8")
+      == failure(1, "Montreal's table of clock changes has to reach Sunday 12 March 2028")
+    expect run_command("{plan_in_march} --days 7").exit_code == 0
+  })
+}
+
 test "a damaged record is reported, and left alone" with scenarios {
   with_example(() => {
     damaged = each("", "\{}", `{"calls":[{"start":0,"invited":{"a":1.5}}]}`, `{"calls":[],"x":1}`)
@@ -162,6 +171,31 @@ test "status shows points, silences and open calls" with scenarios {
 
     write_file("family.txt", example_file().replace("Sydney", "Canberra"))
     expect run_command("status").stdout.contains("sydney     2 points  1 call   not in the family")
+  })
+}
+
+test "on weekdays there are two linked calls, which are settled one at a time" with scenarios {
+  with_example(() => {
+    plan_weekdays = "plan --from 2027-01-11 --days 4 --now 2027-01-07T08:00:00Z"
+    expect run_command(plan_weekdays).stdout == """
+      No single hour works for everyone, so there are two linked calls.
+      On both, to carry the news: São Paulo, Sydney.
+
+      You're invited to family call 1, for an hour from 2027-01-11 00:00 UTC.
+        Montreal   Sunday 10 January 2027  19:00 (UTC-05:00)  0 points
+        São Paulo  Sunday 10 January 2027  21:00 (UTC-03:00)  0 points
+        Sydney     Monday 11 January 2027  11:00 (UTC+11:00)  0 points
+
+      You're invited to family call 2, for an hour from 2027-01-11 10:00 UTC.
+        Beirut     Monday 11 January 2027  12:00 (UTC+02:00)  0 points
+        São Paulo  Monday 11 January 2027  07:00 (UTC-03:00)  1 point
+        Sydney     Monday 11 January 2027  21:00 (UTC+11:00)  0 points
+
+      """
+    expect run_command("cancel 1").exit_code == 0
+    expect run_command("invite").stdout.starts_with("You're invited to family call 2,")
+    expect run_command(plan_weekdays)
+      == failure(1, "call 2 is still open, so record who came or cancel it first")
   })
 }
 

@@ -8,7 +8,7 @@ pub type Days = Int where 1 <= it <= 366
 // A time for a call. Every household that has a cost for it would be invited.
 pub data Slot { start: Start, costs: List<Points?> }
 
-pub type Plan = single(Slot)
+pub type Plan = single(Slot) | linked(Slot, Slot)
 
 // Two households, by their positions in the family.
 pub data Pair { a: Size, b: Size, last_spoke: Start? }
@@ -28,6 +28,7 @@ fn Slot.charge(self, household: Int) -> Points { @costs[household] else 0 }
 pub fn Plan.calls(self) -> List<Slot> {
   match self {
     :single(call) => [call]
+    :linked(first, second) => [first, second]
   }
 }
 
@@ -89,9 +90,50 @@ fn best_single(slots: [Slot], borne: [Int]) -> Slot? {
   candidates[best]
 }
 
+// The second call starts after the first has ended, and while its news is still fresh.
+fn follows(first: Slot, second: Slot) -> Bool {
+  households.call_minutes <= second.start - first.start <= clocks.minutes_per_day
+}
+
+// Two calls are linked if they reach everyone, and someone is on both to carry the news.
+fn are_linked(first: Slot, second: Slot) -> Bool {
+  var has_link = false
+  for household in 0..first.costs.size {
+    if not first.invites(household) and not second.invites(household) { return false }
+    if first.invites(household) and second.invites(household) { has_link = true }
+  }
+
+  has_link and follows(first, second)
+}
+
+fn Slot.joins(self, pair: Pair) -> Bool { @invites(pair.a) and @invites(pair.b) }
+
+// The lesser of two scores is the better. It begins with the urgency of each pair that would be
+// left apart, greatest first, so no saving of points can keep the same two from ever speaking.
+fn linked_score(first: Slot, second: Slot, borne: [Int], waiting: [Pair]) -> (List<Int>, Burden) {
+  apart = waiting.filter(pair => not first.joins(pair) and not second.joins(pair))
+  charges = List.filled_by(borne.size, each => Int(first.charge(each)) + second.charge(each))
+  (apart.map(pair => pair.urgency()), burden(charges, borne))
+}
+
+// Of equally good plans, this returns the one whose first call is earliest, and then its second.
+fn best_linked(slots: [Slot], borne: [Int], waiting: [Pair]) -> Plan? {
+  var candidates = List<(Size, Size)>()
+  for first in 0..slots.size {
+    for second in first + 1..slots.size {
+      if slots[second].start - slots[first].start > clocks.minutes_per_day { break }
+      if are_linked(slots[first], slots[second]) { candidates.push((first, second)) }
+    }
+  }
+
+  best = try candidates.min_by(((a, b)) => linked_score(slots[a], slots[b], borne, waiting))
+  :linked(slots[best.0], slots[best.1])
+}
+
 // Returns none if no plan that starts in these days can reach everyone.
 pub fn choose(family: [Household], record: Record, from: Instant, days: Days) -> Plan? {
   slots = slots_in(family, from, days)
   borne = family.map(household => record.borne(household.id()))
-  :single(try best_single(slots, borne))
+  if best_single(slots, borne) is some(call) { return :single(call) }
+  best_linked(slots, borne, pairs(family, record))
 }

@@ -76,3 +76,43 @@ test "the example family takes turns" {
   // Sydney pays 2 either way, so Montreal's early morning alternates with Beirut's late evening.
   expect times == ["12:00", "20:00", "12:00", "20:00"]
 }
+
+test "one painful call is better than two easy ones" {
+  family = family_of(["3-4 9,8-9 0,12-13 0", "3-4 9,8-9 0", "3-4 9,12-13 0"])
+  expect chosen_times(family, Record()) == ["03:00"]
+}
+
+test "two calls need a household in common" {
+  expect chosen_times(family_of(["8-9 0", "8-9 0", "12-13 0", "12-13 0"]), Record()) == []
+  expect chosen_times(family_of(["8-9 0", "8-9 0,12-13 0", "12-13 0", "12-13 0"]), Record())
+    == ["08:00", "12:00"]
+}
+
+test "linked calls start at most 24 hours apart" {
+  hours = each("08-09", "09-10")
+  family = family_file.parse(
+    "household a\nclock UTC+00:00\nhours daily 00-24 0\n"
+      + "household b\nclock UTC+00:00\nhours sat 08-09 0\n"
+      + "household c\nclock UTC+00:00\nhours sun {hours} 0"
+  )
+  expect (choose(family, Record(), at("2027-01-09 00:00"), 2) is none) == (hours == "09-10")
+}
+
+test "the pair that has waited longest is brought together, even if it costs more" {
+  // Each hour suits two of the three, so one pair is always left apart.
+  family = family_of(["1-3 0", "1-2 0,3-4 5", "2-3 0,3-4 5"])
+  var record = Record()
+  expect chosen_times(family, record) == ["01:00", "02:00"]
+  record.add_past(100, [("a", 0), ("b", 0)])
+  record.add_past(200, [("a", 0), ("c", 0)])
+  expect chosen_times(family, record) == ["01:00", "03:00"]
+  record.add_past(300, [("a", 0), ("b", 0)])
+  record.add_past(400, [("b", 5), ("c", 5)])
+  expect chosen_times(family, record) == ["01:00", "02:00"]
+}
+
+test "linked calls spare the household that has borne the most" {
+  family = family_of(["1-2 0,5-6 2,6-7 0", "1-2 0", "5-6 0,6-7 2"])
+  expect chosen_times(family, having_borne([("a", 1)])) == ["01:00", "06:00"]
+  expect chosen_times(family, having_borne([("c", 1)])) == ["01:00", "05:00"]
+}

@@ -51,6 +51,13 @@ pub fn invitation(family: [Household], number: Int, call: Call) -> Text {
     + unicode.format_table(rows, [])
 }
 
+// Introduces the invitations to two linked calls.
+pub fn link(family: [Household], first: Call, second: Call) -> Text {
+  on_both = family.filter(each => first.invited.has(each.id()) and second.invited.has(each.id()))
+  "No single hour works for everyone, so there are two linked calls.\n"
+    + "On both, to carry the news: {on_both.map(each => each.name).join(", ")}.\n"
+}
+
 fn in_points(points: Int) -> Text { points.with_noun("point", "points") }
 
 // Says who came to a settled call, and what each was charged.
