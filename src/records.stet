@@ -29,10 +29,29 @@ pub fn Call.charge(self, id: Str) -> Points {
 }
 
 // Returns the total of the points that a household has been charged.
-pub fn Record.borne(self, id: Str) -> Int { @calls.sum(call => Int(call.charge(id))) }
+pub fn Record.borne(self, id: Str) -> Int {
+  claim result == total_charged(@calls, id)
+
+  @calls.sum(call => Int(call.charge(id)))
+}
+
+// Each call that the household attended counts once, and no other call counts.
+spec fn total_charged(calls: [Call], id: Str) -> Int {
+  calls.sum(call => if call.came is some(came) and came.has(id) { Int(came[id]) } else { 0 })
+}
 
 // Returns the start of the latest call that both households attended.
 pub fn Record.last_spoke(self, a: Str, b: Str) -> Start? {
+  claim every call in @calls {
+    if call.was_attended_by(a) and call.was_attended_by(b) {
+      result is some(latest) and call.start <= latest
+    }
+  }
+
+  claim if result is some(latest) {
+    @calls.any(call => call.start == latest and call.was_attended_by(a) and call.was_attended_by(b))
+  }
+
   @calls
     .filter(call => call.was_attended_by(a) and call.was_attended_by(b))
     .map(call => call.start)
@@ -40,6 +59,9 @@ pub fn Record.last_spoke(self, a: Str, b: Str) -> Start? {
 }
 
 pub fn Record.add_call(edit self, start: Start, take invited: Map<Id, Points>) {
+  // An invitation costs nothing.
+  claim every id: Id { total_charged(@calls, id) == total_charged(old @calls, id) }
+
   @calls.push(Call { start, invited })
 }
 
@@ -61,6 +83,42 @@ pub fn Record.settle(
   now: Instant,
   is_correction: Bool,
 ) -> Bool {
+  // Only this call's attendance can change, and it's only replaced as a correction.
+  claim if fails or not result { identical(self, old self) }
+  claim @calls.size == (old @calls).size
+  claim every index, was in old @calls {
+    if index == number - 1 and (was.is_open() or is_correction) {
+      identical(@calls[index], Call { ..was, came: @calls[index].came })
+    } else {
+      identical(@calls[index], was)
+    }
+  }
+
+  // Exactly those who were named have come, and each that was invited pays what it was told.
+  claim if succeeds and result {
+    every id: Id { @calls[number - 1].was_attended_by(id) == attendees.has(id) }
+  }
+
+  claim if succeeds and result {
+    every id in attendees {
+      if @calls[number - 1].invited.get(id) is some(promised) {
+        @calls[number - 1].charge(id) == promised
+      }
+    }
+  }
+
+  // An open call that has started can always be recorded for those who were invited.
+  claim every index, was in old @calls {
+    if index == number - 1 and was.is_open() and was.start <= now {
+      if attendees.all(id => was.invited.has(id)) { succeeds and result }
+    }
+  }
+
+  // A household that didn't come never ends up with more points.
+  claim every id: Id {
+    if not attendees.has(id) { total_charged(@calls, id) <= total_charged(old @calls, id) }
+  }
+
   if not (1 <= number <= @calls.size) { fail Refusal.no_such_call }
   edit call = @calls[number - 1]
   var came = Map<Id, Points>()
