@@ -1,5 +1,6 @@
 // Compares the planner with a slow model that follows README.md's words, over several days of
 // calls in small generated families. The model calls none of the planner's or the record's code.
+import random
 import ./family_file
 import ./households
 import ./planner
@@ -9,15 +10,12 @@ import ./samples { at }
 type Rating = Int where 0 <= it <= 2
 type Zone = Int where 0 <= it <= 3
 
-// A household rates each six hours of its day, and its clocks may go forward at noon UTC.
-data Home { zone: Zone, ratings: [Rating?; 4], changes_clocks: Bool }
-
-// The homes that miss their calls in one round.
-type Absences = [Bool; 4]
+// A household rates each three hours of its day, and its clocks may go forward at noon UTC.
+data Home { zone: Zone, ratings: List<Rating?>, changes_clocks: Bool }
 
 data Past { borne: List<Int>, last_spoke: Map<(Int, Int), Int> = Map() }
 
-// The offsets are whole hours apart, but don't line up with the ratings' six hours.
+// The offsets are whole hours apart, but don't line up with the ratings' three hours.
 fn Home.offset(self) -> Int { @zone * 5 }
 
 fn Home.text(self, name: Int) -> Text {
@@ -29,7 +27,7 @@ fn Home.text(self, name: Int) -> Text {
 
   for part, rating in @ratings {
     word = if rating is some(points) { "{points}" } else { "impossible" }
-    text += "hours daily {part * 6}-{part * 6 + 6} {word}\n"
+    text += "hours daily {part * 3}-{part * 3 + 3} {word}\n"
   }
 
   text
@@ -38,7 +36,7 @@ fn Home.text(self, name: Int) -> Text {
 // `hour` counts from the start of 9 January 2027 in UTC.
 fn Home.points(self, hour: Int) -> Rating? {
   shift = if @changes_clocks and hour >= 12 { 1 } else { 0 }
-  @ratings[(hour + @offset() + shift) % 24 / 6]
+  @ratings[(hour + @offset() + shift) % 24 / 3]
 }
 
 // Lists every allowed plan, as the hours of its calls, earliest first.
@@ -98,16 +96,23 @@ fn Past.attend(edit self, homes: [Home], hour: Int, came: [Int]) {
   }
 }
 
-test "the planner agrees with a model" (
-  all_homes: [Home; 4],
-  is_three: Bool,
-  rounds: [Absences; 5],
-) {
-  homes = all_homes[..if is_three { 3 } else { 4 }]
+fn random_home(edit rng: random.Rng) -> Home {
+  var ratings = List<Rating?>()
+  for _ in 0..8 {
+    ratings.push(if rng.chance(0.5) { none } else { rng.below(3) })
+  }
+
+  Home { zone: rng.below(4), ratings, changes_clocks: rng.chance(0.3) }
+}
+
+// Plans six days for a family of three to five, and returns how many calls each day had.
+fn compare_with_model(seed: Int) -> List<Int> {
+  var rng = random.new(seed), homes = List<Home>(), call_counts = List<Int>()
+  for _ in 0..3 + rng.below(3) { homes.push(random_home(edit rng)) }
   family = family_file.parse(List.filled_by(homes.size, i => homes[i].text(i)).join(""))
   origin = at("2027-01-09 00:00")
   var record = Record(), past = Past { borne: List.filled(homes.size, 0) }
-  for day, absences in rounds {
+  for day in 0..6 {
     expected = expected_plan(homes, past, day * 24)
     chosen = planner.choose(family, record, origin + day * 1440, 1)
     calls = if chosen is some(plan) { plan.calls() } else { [] }
@@ -118,7 +123,7 @@ test "the planner agrees with a model" (
       for i, home in homes {
         expect calls[index].costs[i] == home.points(hour)
         invited["{i}"] = home.points(hour) else continue
-        if not absences[i] { came.push(i) }
+        if rng.chance(0.8) { came.push(i) }
       }
 
       record.add_call(calls[index].start, invited)
@@ -127,5 +132,17 @@ test "the planner agrees with a model" (
     }
 
     expect family.map(household => record.borne(household.id())) == past.borne
+    call_counts.push(calls.size)
   }
+
+  call_counts
+}
+
+test "the planner agrees with the model" {
+  set_time_limit(120s)
+  var call_counts = List<Int>()
+  for seed in 0..400 { call_counts.append(compare_with_model(seed)) }
+
+  // The families have to be varied enough to need no plan, one call and two.
+  for calls in 0..=2 { expect call_counts.count(each => each == calls) >= 30 }
 }
