@@ -49,7 +49,15 @@ pub fn pairs(family: [Household], record: Record) -> List<Pair> {
   found.sorted_by(pair => -pair.urgency())
 }
 
+// The slot invites just the households that can come, at the cost that each gave.
+spec fn is_priced_right(family: [Household], slot: Slot) -> Bool {
+  slot.costs.size == family.size
+    and every index in 0..family.size { slot.costs[index] == family[index].cost(slot.start) }
+}
+
 fn slot_at(family: [Household], start: Start) -> Slot {
+  claim result.start == start and is_priced_right(family, result)
+
   Slot { start, costs: family.map(household => household.cost(start)) }
 }
 
@@ -59,6 +67,16 @@ fn is_on_the_hour(family: [Household], start: Start) -> Bool {
 
 // Lists, in order, the times in these days that are on the hour for at least one household.
 fn slots_in(family: [Household], from: Instant, days: Days) -> List<Slot> {
+  claim every slot in result {
+    is_priced_right(family, slot) and from <= slot.start < from + days * clocks.minutes_per_day
+  }
+
+  claim every start in from..from + days * clocks.minutes_per_day {
+    if is_on_the_hour(family, start) {
+      any slot in result { slot.start == start }
+    }
+  }
+
   var slots = List<Slot>()
   for start in from..from + days * clocks.minutes_per_day {
     if is_on_the_hour(family, start) { slots.push(slot_at(family, start)) }
@@ -85,6 +103,9 @@ fn Slot.charges(self) -> List<Int> { List.filled_by(@costs.size, household => @c
 
 // Of equally good slots, this returns the first.
 fn best_single(slots: [Slot], borne: [Int]) -> Slot? {
+  claim (result is none) == not slots.any(slot => slot.invites_everyone())
+  claim if result is some(chosen) { slots.has(chosen) and chosen.invites_everyone() }
+
   candidates = slots.filter(slot => slot.invites_everyone())
   best = try candidates.find_min_by(slot => burden(slot.charges(), borne))
   candidates[best]
@@ -95,8 +116,15 @@ fn follows(first: Slot, second: Slot) -> Bool {
   households.call_minutes <= second.start - first.start <= clocks.minutes_per_day
 }
 
+spec fn reach_everyone(first: Slot, second: Slot) -> Bool {
+  (every index in 0..first.costs.size { first.invites(index) or second.invites(index) })
+    and (any index in 0..first.costs.size { first.invites(index) and second.invites(index) })
+}
+
 // Two calls are linked if they reach everyone, and someone is on both to carry the news.
 fn are_linked(first: Slot, second: Slot) -> Bool {
+  claim result == (follows(first, second) and reach_everyone(first, second))
+
   var has_link = false
   for household in 0..first.costs.size {
     if not first.invites(household) and not second.invites(household) { return false }
@@ -118,6 +146,14 @@ fn linked_score(first: Slot, second: Slot, borne: [Int], waiting: [Pair]) -> (Li
 
 // Of equally good plans, this returns the one whose first call is earliest, and then its second.
 fn best_linked(slots: [Slot], borne: [Int], waiting: [Pair]) -> Plan? {
+  claim if result is some(plan) {
+    plan is :linked(first, second)
+      and slots.has(first)
+      and slots.has(second)
+      and follows(first, second)
+      and reach_everyone(first, second)
+  }
+
   var candidates = List<(Size, Size)>()
   for first in 0..slots.size {
     for second in first + 1..slots.size {
@@ -132,6 +168,40 @@ fn best_linked(slots: [Slot], borne: [Int], waiting: [Pair]) -> Plan? {
 
 // Returns none if no plan that starts in these days can reach everyone.
 pub fn choose(family: [Household], record: Record, from: Instant, days: Days) -> Plan? {
+  claim if result is some(plan) {
+    every call in plan.calls() {
+      is_priced_right(family, call) and from <= call.start < from + days * clocks.minutes_per_day
+    }
+  }
+
+  // Nobody is invited for even a minute of an impossible hour.
+  claim if result is some(plan) {
+    every call in plan.calls() {
+      every index in 0..family.size {
+        if call.invites(index) {
+          every minute in call.start..call.start + 60 {
+            family[index].rating_at(minute) is not none
+          }
+        }
+      }
+    }
+  }
+
+  // Nobody is left out, and the family is only split if it has to be.
+  claim if result is some(:single(call)) {
+    every index in 0..family.size { call.invites(index) }
+  }
+
+  claim if result is some(:linked(first, second)) {
+    reach_everyone(first, second) and first.start + 60 <= second.start <= first.start + 24 * 60
+  }
+
+  claim every start in from..from + days * clocks.minutes_per_day {
+    if is_on_the_hour(family, start) and family.all(each => each.cost(start) is not none) {
+      result is some(:single(_))
+    }
+  }
+
   slots = slots_in(family, from, days)
   borne = family.map(household => record.borne(household.id()))
   if best_single(slots, borne) is some(call) { return :single(call) }
