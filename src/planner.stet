@@ -85,9 +85,39 @@ fn slots_in(family: [Household], from: Instant, days: Days) -> List<Slot> {
   slots
 }
 
+spec fn has_borne_most(borne: [Int], household: Int) -> Bool {
+  0 <= household < borne.size
+    and every other in 0..borne.size { other == household or borne[other] < borne[household] }
+}
+
+// The chosen charges come to no more than the others. If they come to the same, they put no more on
+// a household that has borne more than all the rest.
+spec fn is_as_fair(chosen: [Int], other: [Int], borne: [Int]) -> Bool {
+  chosen.size == borne.size
+    and other.size == borne.size
+    and chosen.sum() <= other.sum()
+    and every household in 0..borne.size {
+      if chosen.sum() == other.sum() and has_borne_most(borne, household) {
+        chosen[household] <= other[household]
+      }
+    }
+}
+
 fn charged_at_level(charges: [Int], borne: [Int], level: Int) -> Int {
+  require charges.size == borne.size
+
+  claim every top in 0..borne.size {
+    if has_borne_most(borne, top) and borne[top] == level { result == charges[top] }
+  }
+
   var total = 0
   for household, charge in charges {
+    invariant every top in 0..borne.size {
+      if has_borne_most(borne, top) and borne[top] == level {
+        total == if top < household { charges[top] } else { 0 }
+      }
+    }
+
     if borne[household] == level { total += charge }
   }
 
@@ -95,6 +125,13 @@ fn charged_at_level(charges: [Int], borne: [Int], level: Int) -> Int {
 }
 
 fn burden(charges: [Int], borne: [Int]) -> Burden {
+  require charges.size == borne.size
+
+  claim result.0 == charges.sum() and result.1.size == borne.size
+  claim every top in 0..borne.size {
+    if has_borne_most(borne, top) { result.1[0] == charges[top] }
+  }
+
   levels = borne.sorted().reversed()
   (charges.sum(), levels.map(level => charged_at_level(charges, borne, level)))
 }
@@ -103,8 +140,15 @@ fn Slot.charges(self) -> List<Int> { List.filled_by(@costs.size, household => @c
 
 // Of equally good slots, this returns the first.
 fn best_single(slots: [Slot], borne: [Int]) -> Slot? {
+  require slots.all(slot => slot.costs.size == borne.size)
+
   claim (result is none) == not slots.any(slot => slot.invites_everyone())
   claim if result is some(chosen) { slots.has(chosen) and chosen.invites_everyone() }
+  claim if result is some(chosen) {
+    every slot in slots {
+      if slot.invites_everyone() { is_as_fair(chosen.charges(), slot.charges(), borne) }
+    }
+  }
 
   candidates = slots.filter(slot => slot.invites_everyone())
   best = try candidates.find_min_by(slot => burden(slot.charges(), borne))
@@ -166,6 +210,13 @@ fn best_linked(slots: [Slot], borne: [Int], waiting: [Pair]) -> Plan? {
   :linked(slots[best.0], slots[best.1])
 }
 
+fn borne_by(family: [Household], record: Record) -> List<Int> {
+  claim result.size == family.size
+  claim every index in 0..family.size { result[index] == record.borne(family[index].id()) }
+
+  family.map(household => record.borne(household.id()))
+}
+
 // Returns none if no plan that starts in these days can reach everyone.
 pub fn choose(family: [Household], record: Record, from: Instant, days: Days) -> Plan? {
   claim if result is some(plan) {
@@ -202,8 +253,17 @@ pub fn choose(family: [Household], record: Record, from: Instant, days: Days) ->
     }
   }
 
+  // No other hour that suits everyone is cheaper, or as cheap and kinder to who has borne the most.
+  claim if result is some(:single(call)) {
+    every start in from..from + days * clocks.minutes_per_day {
+      if is_on_the_hour(family, start) and slot_at(family, start).invites_everyone() {
+        is_as_fair(call.charges(), slot_at(family, start).charges(), borne_by(family, record))
+      }
+    }
+  }
+
   slots = slots_in(family, from, days)
-  borne = family.map(household => record.borne(household.id()))
+  borne = borne_by(family, record)
   if best_single(slots, borne) is some(call) { return :single(call) }
   best_linked(slots, borne, pairs(family, record))
 }
