@@ -136,7 +136,13 @@ fn burden(charges: [Int], borne: [Int]) -> Burden {
   (charges.sum(), levels.map(level => charged_at_level(charges, borne, level)))
 }
 
-fn Slot.charges(self) -> List<Int> { List.filled_by(@costs.size, household => @charge(household)) }
+fn Slot.charges(self) -> List<Int> {
+  // The claims about fairness are stated with this function, so it needs one of its own.
+  claim result.size == @costs.size
+  claim every household, cost in @costs { result[household] == (cost else 0) }
+
+  List.filled_by(@costs.size, household => @charge(household))
+}
 
 // Of equally good slots, this returns the first.
 fn best_single(slots: [Slot], borne: [Int]) -> Slot? {
