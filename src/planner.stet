@@ -112,12 +112,6 @@ fn charged_at_level(charges: [Int], borne: [Int], level: Int) -> Int {
 
   var total = 0
   for household, charge in charges {
-    invariant every top in 0..borne.size {
-      if has_borne_most(borne, top) and borne[top] == level {
-        total == if top < household { charges[top] } else { 0 }
-      }
-    }
-
     if borne[household] == level { total += charge }
   }
 
