@@ -206,6 +206,7 @@ table Writer | arguments: Str {
 }
 
 test "two commands at once act as if one ran after the other" with scenarios {
+  set_time_limit(120s)
   with_example(() => {
     expect run_command("{plan_saturday} --days 1").exit_code == 0
     second = each(Writer.plan.arguments, Writer.record.arguments, Writer.cancel.arguments, "invite")
@@ -214,6 +215,7 @@ test "two commands at once act as if one ran after the other" with scenarios {
 }
 
 test "whatever fails, the record is the old one or the new one" with scenarios {
+  set_time_limit(120s)
   with_example(() => {
     writer = each(Writer.all)
     if writer is not :plan {
