@@ -33,6 +33,25 @@ pub fn ClockTable.new(first_offset: Offset) -> ClockTable { ClockTable { first_o
 
 // Adds a change the way that it's announced: when the clocks reach `wall`, they move to `offset`.
 pub fn ClockTable.add_change(edit self, wall: WallTime, offset: Offset) {
+  // The change takes effect at the very minute when the old clocks would have shown `wall`.
+  claim if succeeds {
+    @changes.last() is some(added)
+      and @changes == old @changes + [added]
+      and (old self).wall_time(added.at) == wall
+      and every minute: Minute {
+        @offset_at(minute) == if minute < added.at { (old self).offset_at(minute) } else { offset }
+      }
+  }
+
+  // It's refused only if the clocks never show that time after their last change.
+  claim every at: Instant {
+    if (old self).wall_time(at) == wall and (old @changes).all(change => change.at < at) {
+      succeeds
+    }
+  }
+
+  claim if fails { identical(self, old self) }
+
   previous = @changes.last()
   at = Instant.of(wall - (previous?.offset else @first_offset)) else fail ChangeError.out_of_range
   if previous is some(change) and at <= change.at { fail ChangeError.out_of_order }

@@ -66,6 +66,16 @@ test "a bad line is refused, with its number" {
   expect parse_with("{line}\nhours sun 07-09 1") fails Mistake { line: 6, .. }
 }
 
+test "clock changes have to be in order, and a table has one end" {
+  expect parse_with(
+    "change 2027-10-31 02:00 UTC-01:00\nchange 2027-03-28 01:00 UTC+00:00"
+  ) fails Mistake { line: 7, message: "this change isn't later than the one before it" }
+  expect parse_with("through 2028-03-25\nthrough 2029-03-25") fails Mistake {
+    line: 7,
+    message: "B already has a through line",
+  }
+}
+
 test "a file has to be complete" {
   expect parse("") fails Mistake { line: none, .. }
   expect parse("household A\nclock UTC+00:00\nhours mon 1-2 0") fails Mistake { line: none, .. }

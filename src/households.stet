@@ -37,12 +37,21 @@ pub fn Household.knows_time_at(self, minute: Minute) -> Bool {
 fn hour_of_week(wall: WallTime) -> Int {
   claim 0 <= result < hours_per_week
 
+  // The calendar and the clock's face agree with it.
+  claim result / 24 + 1 == time.Date.from_day_number(wall.floor_div(24 * 60)).weekday()
+  claim result % 24 == wall.floor_mod(24 * 60) / 60
+
   // 1970 began on a Thursday, three days into its week.
   (wall.floor_div(60) + 3 * 24).floor_mod(hours_per_week)
 }
 
 // Returns the points for the local hour that this minute is in, or none if that's impossible.
 pub fn Household.rating_at(self, minute: Minute) -> Points? {
+  // It's the rating for the weekday and the hour that the household's own clocks show.
+  spec wall = minute + @clock.offset_at(minute)
+  spec weekday = time.Date.from_day_number(wall.floor_div(24 * 60)).weekday()
+  claim result == @ratings[(weekday - 1) * 24 + wall.floor_mod(24 * 60) / 60]
+
   @ratings[hour_of_week(@clock.wall_time(minute))]
 }
 
