@@ -17,7 +17,7 @@
 ## Other rules
 - A new call can't be planned while one is open. Each of two linked calls is recorded or canceled by itself.
 - No call is planned in the past, and attendance can't be recorded before a call starts.
-- A call's points are fixed when it's planned. Changing a rating later doesn't change them.
+- A call's points are fixed when it's planned. Changing a rating later doesn't change them. A household that came uninvited has its points fixed when it's first recorded, and a correction that still names it keeps them.
 - If the family file has changed so that an invited household can't come, `invite` refuses, and the call has to be canceled and planned again. It can still be recorded if it went ahead.
 - `plan` refuses if any call that it would consider could run past a household's `through` day.
 - A household that came is charged even if nobody else did, and one that's on both linked calls is charged for each.

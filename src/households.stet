@@ -76,6 +76,9 @@ pub fn Household.cost(self, start: Start) -> Points? {
 
 // Returns the most points that this household gives any hour, or 0 if no hour is possible.
 pub fn Household.worst_rating(self) -> Points {
+  claim every rating in @ratings { (rating else 0) <= result }
+  claim result == 0 or any rating in @ratings { rating == result }
+
   var worst: Points = 0
   for rating in @ratings {
     if rating is some(points) { worst = max(worst, points) }

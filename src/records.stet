@@ -59,6 +59,9 @@ pub fn Record.last_spoke(self, a: Str, b: Str) -> Start? {
 }
 
 pub fn Record.add_call(edit self, start: Start, take invited: Map<Id, Points>) {
+  // It's added as an open call, after all the others.
+  claim identical(@calls, old @calls + [Call { start, invited: old invited, came: none }])
+
   // An invitation costs nothing.
   claim every id: Id { total_charged(@calls, id) == total_charged(old @calls, id) }
 
@@ -69,8 +72,22 @@ pub fn Record.add_call(edit self, start: Start, take invited: Map<Id, Points>) {
 // invited came in an hour that it marked impossible, which is at least as bad as any other.
 fn Call.price(self, family: [Household], id: Str) -> Points? {
   if @invited.get(id) is some(promised) { return promised }
+
+  // The family file may have changed since it was charged.
+  if @was_attended_by(id) { return @charge(id) }
   household = try family.first_where(each => each.id() == id)
   household.worst_rating()
+}
+
+// The call is settled, and these households came to it, and no others.
+pub spec fn Call.came_just(self, attendees: [Id]) -> Bool {
+  @came is some(came)
+    and (every id in attendees { came.has(id) })
+    and (every id, _ in came { attendees.has(id) })
+}
+
+spec fn Call.knows(self, family: [Household], id: Id) -> Bool {
+  @invited.has(id) or @was_attended_by(id) or any household in family { household.id() == id }
 }
 
 // Records who came to a call. With nobody, that cancels it. Returns false, and changes nothing, if
@@ -95,6 +112,7 @@ pub fn Record.settle(
   }
 
   // Exactly those who were named have come, and each that was invited pays what it was told.
+  claim if succeeds { @calls[number - 1].came_just(attendees) }
   claim if succeeds and result {
     every id: Id { @calls[number - 1].was_attended_by(id) == attendees.has(id) }
   }
@@ -107,11 +125,35 @@ pub fn Record.settle(
     }
   }
 
-  // An open call that has started can always be recorded for those who were invited.
-  claim every index, was in old @calls {
-    if index == number - 1 and was.is_open() and was.start <= now {
-      if attendees.all(id => was.invited.has(id)) { succeeds and result }
+  // One that came uninvited pays the most that it gives any hour, and a correction keeps to that.
+  claim if succeeds {
+    every id in attendees {
+      spec was = (old @calls)[number - 1]
+      spec charge = @calls[number - 1].charge(id)
+      was.invited.has(id)
+        or if was.was_attended_by(id) {
+          charge == was.charge(id)
+        } else {
+          any household in family { household.id() == id and charge == household.worst_rating() }
+        }
     }
+  }
+
+  // Nobody can have come to a call that hasn't started, or that doesn't exist.
+  claim if succeeds { 1 <= number <= @calls.size }
+  claim if succeeds and result and not attendees.is_empty() { @calls[number - 1].start <= now }
+
+  // A call can always be canceled, or recorded for known households once it has started, if it's
+  // open or being corrected.
+  claim every index, was in old @calls {
+    if index == number - 1 and (was.is_open() or is_correction) {
+      if attendees.all(id => was.start <= now and was.knows(family, id)) { succeeds }
+    }
+  }
+
+  // Saying the same again succeeds, and changes nothing.
+  claim every index, was in old @calls {
+    if index == number - 1 { (succeeds and not result) == was.came_just(attendees) }
   }
 
   // A household that didn't come never ends up with more points.
@@ -127,7 +169,8 @@ pub fn Record.settle(
   }
 
   if call.came is some(recorded) {
-    if recorded.size == came.size and attendees.all(id => recorded.has(id)) { return false }
+    is_same = attendees.all(id => recorded.has(id)) and recorded.all((id, _) => came.has(id))
+    if is_same { return false }
     if not is_correction { fail Refusal.already_recorded }
   }
 

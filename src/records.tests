@@ -1,4 +1,5 @@
-import ./samples { example_family }
+import ./family_file
+import ./samples { example_family, example_file }
 
 // São Paulo is invited to neither call.
 fn two_open_calls() -> Record {
@@ -52,6 +53,16 @@ test "coming uninvited costs the household's worst rating" {
   var record = two_open_calls()
   expect record.attend(1, ["são paulo", "montreal"])
   expect record.totals() == [0, 0, 2, 0]
+}
+
+test "an uninvited household's charge stands, whatever becomes of the family file" {
+  var record = two_open_calls()
+  expect record.attend(1, ["são paulo"])
+  (before, after) = each(("São Paulo", "Rio"), ("23-24 2", "23-24 9"))
+  family = family_file.parse(example_file().replace(before, after))
+  expect not record.settle(1, ["são paulo"], family, 1000, false)
+  expect record.settle(1, ["são paulo", "beirut"], family, 1000, true)
+  expect record.totals() == [2, 0, 2, 0]
 }
 
 test "an unknown call or household changes nothing" {
