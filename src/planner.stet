@@ -62,19 +62,27 @@ fn slot_at(family: [Household], start: Start) -> Slot {
 }
 
 fn is_on_the_hour(family: [Household], start: Start) -> Bool {
+  claim result == any household in family { (start + household.clock.offset_at(start)) % 60 == 0 }
+
   family.any(household => household.clock.wall_time(start).floor_mod(60) == 0)
+}
+
+spec fn are_in_order(slots: [Slot]) -> Bool {
+  every later in 0..slots.size {
+    every earlier in 0..later { slots[earlier].start < slots[later].start }
+  }
 }
 
 // Lists, in order, the times in these days that are on the hour for at least one household.
 fn slots_in(family: [Household], from: Instant, days: Days) -> List<Slot> {
+  claim are_in_order(result)
+  claim every slot in result { is_on_the_hour(family, slot.start) }
   claim every slot in result {
     is_priced_right(family, slot) and from <= slot.start < from + days * clocks.minutes_per_day
   }
 
   claim every start in from..from + days * clocks.minutes_per_day {
-    if is_on_the_hour(family, start) {
-      any slot in result { slot.start == start }
-    }
+    if is_on_the_hour(family, start) { result.has(slot_at(family, start)) }
   }
 
   var slots = List<Slot>()
@@ -165,6 +173,10 @@ spec fn reach_everyone(first: Slot, second: Slot) -> Bool {
     and (any index in 0..first.costs.size { first.invites(index) and second.invites(index) })
 }
 
+spec fn could_link(first: Slot, second: Slot) -> Bool {
+  first.start + 60 <= second.start <= first.start + 24 * 60 and reach_everyone(first, second)
+}
+
 // Two calls are linked if they reach everyone, and someone is on both to carry the news.
 fn are_linked(first: Slot, second: Slot) -> Bool {
   claim result == (follows(first, second) and reach_everyone(first, second))
@@ -190,6 +202,14 @@ fn linked_score(first: Slot, second: Slot, borne: [Int], waiting: [Pair]) -> (Li
 
 // Of equally good plans, this returns the one whose first call is earliest, and then its second.
 fn best_linked(slots: [Slot], borne: [Int], waiting: [Pair]) -> Plan? {
+  proved require are_in_order(slots)
+
+  claim every first in slots {
+    every second in slots {
+      if could_link(first, second) { result is not none }
+    }
+  }
+
   claim if result is some(plan) {
     plan is :linked(first, second)
       and slots.has(first)
@@ -250,6 +270,20 @@ pub fn choose(family: [Household], record: Record, from: Instant, days: Days) ->
   claim every start in from..from + days * clocks.minutes_per_day {
     if is_on_the_hour(family, start) and family.all(each => each.cost(start) is not none) {
       result is some(:single(_))
+    }
+  }
+
+  // A call starts on the hour for somebody.
+  claim if result is some(plan) {
+    every call in plan.calls() { is_on_the_hour(family, call.start) }
+  }
+
+  // There's a plan whenever two linked calls would reach everyone.
+  claim every early in from..from + days * clocks.minutes_per_day {
+    every late in early..from + days * clocks.minutes_per_day {
+      if is_on_the_hour(family, early) and is_on_the_hour(family, late) {
+        if could_link(slot_at(family, early), slot_at(family, late)) { result is not none }
+      }
     }
   }
 
