@@ -1,4 +1,6 @@
 // Chooses the next call. Lists here have an item for each household, in the family file's order.
+part proofs/ranking
+
 import ./clocks { Instant }
 import ./households { Household, Points, Start }
 import ./records { Record }
@@ -111,9 +113,28 @@ spec fn is_as_fair(chosen: [Int], other: [Int], borne: [Int]) -> Bool {
     }
 }
 
+// What falls on the households that have borne just this much.
+spec fn share(charges: [Int], borne: [Int], level: Int) -> Int {
+  range_list(0, borne.size)
+    .sum(each => if borne[each] == level { charges.get(each) else 0 } else { 0 })
+}
+
+// The first charges come to less than the second. Or they come to the same, and put less on some
+// households that have borne alike, and the same on each group that has borne more than those.
+spec fn is_fairer(these: [Int], those: [Int], borne: [Int]) -> Bool {
+  opaque
+  these.sum() < those.sum()
+    or these.sum() == those.sum() and any level in borne {
+      share(these, borne, level) < share(those, borne, level) and every higher in borne {
+        if higher > level { share(these, borne, higher) == share(those, borne, higher) }
+      }
+    }
+}
+
 fn charged_at_level(charges: [Int], borne: [Int], level: Int) -> Int {
   require charges.size == borne.size
 
+  claim result == share(charges, borne, level)
   claim every top in 0..borne.size {
     if has_borne_most(borne, top) and borne[top] == level { result == charges[top] }
   }
@@ -126,6 +147,13 @@ fn charged_at_level(charges: [Int], borne: [Int], level: Int) -> Int {
   total
 }
 
+// Lists what each household has borne, most first.
+fn levels_of(borne: [Int]) -> List<Int> {
+  claim are_levels(result, borne)
+
+  borne.sorted().reversed()
+}
+
 fn burden(charges: [Int], borne: [Int]) -> Burden {
   require charges.size == borne.size
 
@@ -134,7 +162,9 @@ fn burden(charges: [Int], borne: [Int]) -> Burden {
     if has_borne_most(borne, top) { result.1[0] == charges[top] }
   }
 
-  levels = borne.sorted().reversed()
+  claim is_burden_of(result, charges, borne, levels_of(borne))
+
+  levels = levels_of(borne)
   (charges.sum(), levels.map(level => charged_at_level(charges, borne, level)))
 }
 
@@ -146,15 +176,28 @@ fn Slot.charges(self) -> List<Int> {
   List.filled_by(@costs.size, household => @charge(household))
 }
 
+// The other call isn't fairer than the chosen one, and if it's earlier then it's less fair.
+spec fn is_preferred(chosen: Slot, other: Slot, borne: [Int]) -> Bool {
+  not is_fairer(other.charges(), chosen.charges(), borne)
+    and (chosen.start <= other.start or is_fairer(chosen.charges(), other.charges(), borne))
+}
+
 // Of equally good slots, this returns the first.
 fn best_single(slots: [Slot], borne: [Int]) -> Slot? {
   require slots.all(slot => slot.costs.size == borne.size)
+  proved require are_in_order(slots)
 
   claim (result is none) == not slots.any(slot => slot.invites_everyone())
   claim if result is some(chosen) { slots.has(chosen) and chosen.invites_everyone() }
   claim if result is some(chosen) {
     every slot in slots {
       if slot.invites_everyone() { is_as_fair(chosen.charges(), slot.charges(), borne) }
+    }
+  }
+
+  claim if result is some(chosen) {
+    every slot in slots {
+      if slot.invites_everyone() { is_preferred(chosen, slot, borne) }
     }
   }
 
@@ -292,6 +335,15 @@ pub fn choose(family: [Household], record: Record, from: Instant, days: Days) ->
     every start in from..from + days * clocks.minutes_per_day {
       if is_on_the_hour(family, start) and slot_at(family, start).invites_everyone() {
         is_as_fair(call.charges(), slot_at(family, start).charges(), borne_by(family, record))
+      }
+    }
+  }
+
+  // The whole order of preferences holds among those hours.
+  claim if result is some(:single(call)) {
+    every start in from..from + days * clocks.minutes_per_day {
+      if is_on_the_hour(family, start) and slot_at(family, start).invites_everyone() {
+        is_preferred(call, slot_at(family, start), borne_by(family, record))
       }
     }
   }
