@@ -20,6 +20,14 @@ pub data Pair { a: Size, b: Size, last_spoke: Start? }
 // so on. Households that have borne the same count together, so their order doesn't matter.
 type Burden = (Int, List<Int>)
 
+// How two linked calls rank. The lesser of two scores is the better. It begins with the urgency of
+// each pair that would be left apart, greatest first, so no saving of points can keep the same two
+// from ever speaking.
+type Score = (List<Int>, Burden)
+
+// Two calls, the earlier first.
+type Link = (Slot, Slot)
+
 pub fn Slot.invites(self, household: Int) -> Bool { @costs[household] is not none }
 
 fn Slot.invites_everyone(self) -> Bool { @costs.all(cost => cost is not none) }
@@ -39,11 +47,51 @@ fn Pair.urgency(self) -> Int {
   if @last_spoke is some(start) { -start } else { 1 }
 }
 
+// When the pair's silence began. Never having spoken counts as earlier than any call.
+spec fn Pair.silent_since(self) -> Int {
+  if @last_spoke is some(start) { start } else { -1 }
+}
+
+spec fn are_longest_first(waiting: [Pair]) -> Bool {
+  waiting.sorted((one, other) => one.silent_since() < other.silent_since())
+}
+
+spec fn lists(waiting: [Pair], a: Int, b: Int) -> Bool {
+  any pair in waiting { pair.a == a and pair.b == b }
+}
+
 // Lists every pair of households, beginning with those that have gone longest without speaking.
 pub fn pairs(family: [Household], record: Record) -> List<Pair> {
+  claim are_longest_first(result)
+  claim every pair in result {
+    pair.a < pair.b < family.size
+      and pair.last_spoke == record.last_spoke(family[pair.a].id(), family[pair.b].id())
+  }
+
+  // Each pair is there, and only once.
+  claim every a in 0..family.size {
+    every b in a + 1..family.size { lists(result, a, b) }
+  }
+
+  claim result.all_distinct(pair => (pair.a, pair.b))
+
   var found = List<Pair>()
   for a in 0..family.size {
+    invariant every pair in found { pair.a < a }
+    invariant found.all_distinct(pair => (pair.a, pair.b))
+    invariant every x in 0..a {
+      every y in x + 1..family.size { lists(found, x, y) }
+    }
+
     for b in a + 1..family.size {
+      invariant every pair in found { pair.a < a or (pair.a == a and pair.b < b) }
+      invariant found.all_distinct(pair => (pair.a, pair.b))
+      invariant every x in 0..a {
+        every y in x + 1..family.size { lists(found, x, y) }
+      }
+
+      invariant every y in a + 1..b { lists(found, a, y) }
+
       found.push(Pair { a, b, last_spoke: record.last_spoke(family[a].id(), family[b].id()) })
     }
   }
@@ -233,23 +281,158 @@ fn are_linked(first: Slot, second: Slot) -> Bool {
   has_link and follows(first, second)
 }
 
+// Lists, in order, the positions of each two slots that could be linked.
+fn linkable(slots: [Slot]) -> List<(Size, Size)> {
+  proved require are_in_order(slots)
+
+  claim result.sorted((one, other) => one < other)
+  claim every (a, b) in result { a < b < slots.size and could_link(slots[a], slots[b]) }
+  claim every a in 0..slots.size {
+    every b in a + 1..slots.size {
+      if could_link(slots[a], slots[b]) { result.has((a, b)) }
+    }
+  }
+
+  var candidates = List<(Size, Size)>()
+  for first in 0..slots.size {
+    for second in first + 1..slots.size {
+      if slots[second].start - slots[first].start > clocks.minutes_per_day { break }
+      if are_linked(slots[first], slots[second]) { candidates.push((first, second)) }
+    }
+  }
+
+  candidates
+}
+
 fn Slot.joins(self, pair: Pair) -> Bool { @invites(pair.a) and @invites(pair.b) }
 
-// The lesser of two scores is the better. It begins with the urgency of each pair that would be
-// left apart, greatest first, so no saving of points can keep the same two from ever speaking.
-fn linked_score(first: Slot, second: Slot, borne: [Int], waiting: [Pair]) -> (List<Int>, Burden) {
+spec fn Slot.cost_to(self, household: Int) -> Points? { @costs.get(household) else none }
+
+spec fn meet(calls: Link, pair: Pair) -> Bool {
+  (calls.0.cost_to(pair.a) is not none and calls.0.cost_to(pair.b) is not none)
+    or (calls.1.cost_to(pair.a) is not none and calls.1.cost_to(pair.b) is not none)
+}
+
+// For each pair that these calls leave apart, when its silence began.
+spec fn silences_left(calls: Link, waiting: [Pair]) -> [Int] {
+  waiting.filter(pair => not meet(calls, pair)).map(pair => pair.silent_since())
+}
+
+// The first list has fewer silences that began at some time, and as many from each earlier time.
+spec fn ends_longer_silences(these: [Int], those: [Int]) -> Bool {
+  opaque
+  any since in those {
+    these.count_of(since) < those.count_of(since) and every earlier: Int {
+      if earlier < since { these.count_of(earlier) == those.count_of(earlier) }
+    }
+  }
+}
+
+spec fn charges_of(calls: Link, family_size: Int) -> [Int] {
+  range_list(0, family_size)
+    .map(each => Int(calls.0.cost_to(each) else 0) + (calls.1.cost_to(each) else 0))
+}
+
+// Ending long silences comes first, and fairness decides between calls that do as well at that.
+spec fn is_better(these: Link, those: Link, borne: [Int], waiting: [Pair]) -> Bool {
+  opaque
+  ours = silences_left(these, waiting)
+  theirs = silences_left(those, waiting)
+  ends_longer_silences(ours, theirs)
+    or (not ends_longer_silences(theirs, ours)
+      and is_fairer(charges_of(these, borne.size), charges_of(those, borne.size), borne))
+}
+
+// The other calls aren't better than the chosen ones, and if they're earlier then they're worse.
+spec fn are_preferred(chosen: Link, other: Link, borne: [Int], waiting: [Pair]) -> Bool {
+  not is_better(other, chosen, borne, waiting)
+    and ((chosen.0.start, chosen.1.start) <= (other.0.start, other.1.start)
+      or is_better(chosen, other, borne, waiting))
+}
+
+fn linked_score(first: Slot, second: Slot, borne: [Int], waiting: [Pair]) -> Score {
+  claim is_score_of(result, (first, second), borne, waiting, levels_of(borne))
+
   apart = waiting.filter(pair => not first.joins(pair) and not second.joins(pair))
   charges = List.filled_by(borne.size, each => Int(first.charge(each)) + second.charge(each))
   (apart.map(pair => pair.urgency()), burden(charges, borne))
 }
 
+// Returns the first of the candidates with the least score. This is `min_by`, which the prover
+// can't follow when its key is a Score.
+fn best_candidate(
+  slots: [Slot],
+  candidates: [(Size, Size)],
+  borne: [Int],
+  waiting: [Pair],
+) -> Size? {
+  proved require are_longest_first(waiting)
+  proved require every (a, b) in candidates { a < b < slots.size }
+
+  claim (result is none) == candidates.is_empty()
+  claim if result is some(best) {
+    best < candidates.size and every at, other in candidates {
+      spec (ours, theirs) = (calls_at(slots, candidates[best]), calls_at(slots, other))
+      not is_better(theirs, ours, borne, waiting)
+        and (best <= at or is_better(ours, theirs, borne, waiting))
+    }
+  }
+
+  (first, second) = try candidates.first()
+  var best: Size = 0, least = linked_score(slots[first], slots[second], borne, waiting)
+  spec levels = levels_of(borne)
+  for at, (a, b) in candidates {
+    invariant best < candidates.size and best <= at
+    invariant every i in 0..at {
+      linked_score(slots[candidates[i].0], slots[candidates[i].1], borne, waiting) returns _
+    }
+
+    invariant is_score_of(least, calls_at(slots, candidates[best]), borne, waiting, levels)
+    invariant every i in 0..at {
+      spec (ours, theirs) = (calls_at(slots, candidates[best]), calls_at(slots, candidates[i]))
+      not is_better(theirs, ours, borne, waiting)
+        and (best <= i or is_better(ours, theirs, borne, waiting))
+    }
+
+    score = linked_score(slots[a], slots[b], borne, waiting)
+    prove are_levels(levels, borne)
+    spec (new, was) = (calls_at(slots, candidates[at]), calls_at(slots, candidates[best]))
+    proof lesser_score_is_better(score, least, new, was, borne, waiting, levels)
+    proof lesser_score_is_better(score, score, new, new, borne, waiting, levels)
+    prove every i in 0..at {
+      if score < least {
+        spec other = calls_at(slots, candidates[i])
+        is_better(new, other, borne, waiting) and not is_better(other, new, borne, waiting)
+      }
+    } by {
+      other = calls_at(slots, candidates[i])
+      theirs = linked_score(other.0, other.1, borne, waiting)
+      new_best_beats_all(score, least, theirs, new, was, other, borne, waiting, levels)
+    }
+
+    if score < least { (best, least) = (at, score) }
+  }
+
+  best
+}
+
 // Of equally good plans, this returns the one whose first call is earliest, and then its second.
 fn best_linked(slots: [Slot], borne: [Int], waiting: [Pair]) -> Plan? {
-  proved require are_in_order(slots)
+  proved require are_in_order(slots) and are_longest_first(waiting)
 
   claim every first in slots {
     every second in slots {
       if could_link(first, second) { result is not none }
+    }
+  }
+
+  claim if result is some(:linked(early, late)) {
+    every first in slots {
+      every second in slots {
+        if could_link(first, second) {
+          are_preferred((early, late), (first, second), borne, waiting)
+        }
+      }
     }
   }
 
@@ -261,16 +444,9 @@ fn best_linked(slots: [Slot], borne: [Int], waiting: [Pair]) -> Plan? {
       and reach_everyone(first, second)
   }
 
-  var candidates = List<(Size, Size)>()
-  for first in 0..slots.size {
-    for second in first + 1..slots.size {
-      if slots[second].start - slots[first].start > clocks.minutes_per_day { break }
-      if are_linked(slots[first], slots[second]) { candidates.push((first, second)) }
-    }
-  }
-
-  best = try candidates.min_by(((a, b)) => linked_score(slots[a], slots[b], borne, waiting))
-  :linked(slots[best.0], slots[best.1])
+  candidates = linkable(slots)
+  (early, late) = candidates[try best_candidate(slots, candidates, borne, waiting)]
+  :linked(slots[early], slots[late])
 }
 
 fn borne_by(family: [Household], record: Record) -> List<Int> {
@@ -344,6 +520,20 @@ pub fn choose(family: [Household], record: Record, from: Instant, days: Days) ->
     every start in from..from + days * clocks.minutes_per_day {
       if is_on_the_hour(family, start) and slot_at(family, start).invites_everyone() {
         is_preferred(call, slot_at(family, start), borne_by(family, record))
+      }
+    }
+  }
+
+  // And it holds among all the calls that could be linked.
+  claim if result is some(:linked(first, second)) {
+    every early in from..from + days * clocks.minutes_per_day {
+      every late in early..from + days * clocks.minutes_per_day {
+        spec other = (slot_at(family, early), slot_at(family, late))
+        if is_on_the_hour(family, early)
+            and is_on_the_hour(family, late)
+            and could_link(other.0, other.1) {
+          are_preferred((first, second), other, borne_by(family, record), pairs(family, record))
+        }
       }
     }
   }

@@ -28,3 +28,138 @@ proof fn lesser_burden_is_fairer(
 
   claim (a < b) == is_fairer(these, those, borne)
 }
+
+spec fn are_negated(urgencies: [Int], silences: [Int]) -> Bool {
+  urgencies.size == silences.size and every index, since in silences { urgencies[index] == -since }
+}
+
+spec fn ascends(silences: [Int]) -> Bool { silences.sorted((a, b) => a < b) }
+
+spec fn is_score_of(
+  score: Score,
+  calls: Link,
+  borne: [Int],
+  waiting: [Pair],
+  levels: [Int],
+) -> Bool {
+  opaque
+  are_negated(score.0, silences_left(calls, waiting))
+    and is_burden_of(score.1, charges_of(calls, borne.size), borne, levels)
+}
+
+proof fn lesser_urgencies_end_longer_silences(
+  a: List<Int>,
+  b: List<Int>,
+  these: [Int],
+  those: [Int],
+) {
+  require ascends(these), ascends(those), are_negated(a, these), are_negated(b, those), a < b
+
+  claim ends_longer_silences(these, those)
+
+  if these.size > 0 and these[0] == those[0] {
+    lesser_urgencies_end_longer_silences(a[1..], b[1..], these[1..], those[1..])
+    prove every since: Int {
+      these.count_of(since) - these[1..].count_of(since)
+        == those.count_of(since) - those[1..].count_of(since)
+    }
+  } else {
+    prove every since in these { those[0] < since }
+    prove these.count_of(those[0]) < those.count_of(those[0])
+    prove every earlier: Int {
+      if earlier < those[0] {
+        these.count_of(earlier) == 0 and those.count_of(earlier) == 0
+      }
+    }
+  }
+}
+
+proof fn only_one_ends_longer_silences(these: [Int], those: [Int]) {
+  claim not (ends_longer_silences(these, those) and ends_longer_silences(those, these))
+}
+
+proof fn lesser_score_is_better(
+  a: Score,
+  b: Score,
+  these: Link,
+  those: Link,
+  borne: [Int],
+  waiting: [Pair],
+  levels: [Int],
+) {
+  require are_levels(levels, borne), are_longest_first(waiting)
+  require is_score_of(a, these, borne, waiting, levels),
+    is_score_of(b, those, borne, waiting, levels)
+
+  claim (a < b) == is_better(these, those, borne, waiting)
+
+  ours = silences_left(these, waiting)
+  theirs = silences_left(those, waiting)
+  prove ascends(ours) and ascends(theirs)
+  only_one_ends_longer_silences(ours, theirs)
+  if a.0 < b.0 {
+    lesser_urgencies_end_longer_silences(a.0, b.0, ours, theirs)
+  } else if b.0 < a.0 {
+    lesser_urgencies_end_longer_silences(b.0, a.0, theirs, ours)
+  } else {
+    prove ours == theirs
+  }
+
+  lesser_burden_is_fairer(
+    a.1,
+    b.1,
+    charges_of(these, borne.size),
+    charges_of(those, borne.size),
+    borne,
+    levels,
+  )
+}
+
+proof fn lists_are_ordered(a: List<Int>, b: List<Int>, c: List<Int>) {
+  claim not (a < b and b < a)
+  claim a < b or b < a or a == b
+  claim if a < b and b < c { a < c }
+}
+
+proof fn scores_are_ordered(a: Score, b: Score, c: Score) {
+  claim if a < b and not (c < b) { a < c and not (c < a) }
+
+  lists_are_ordered(a.0, b.0, c.0)
+  lists_are_ordered(b.0, c.0, a.0)
+  lists_are_ordered(c.0, a.0, b.0)
+  lists_are_ordered(a.1.1, b.1.1, c.1.1)
+  lists_are_ordered(b.1.1, c.1.1, a.1.1)
+  lists_are_ordered(c.1.1, a.1.1, b.1.1)
+}
+
+// A score that's less than the least so far is less than all the others.
+proof fn new_best_beats_all(
+  a: Score,
+  b: Score,
+  c: Score,
+  new: Link,
+  best: Link,
+  other: Link,
+  borne: [Int],
+  waiting: [Pair],
+  levels: [Int],
+) {
+  require are_levels(levels, borne), are_longest_first(waiting)
+  require is_score_of(a, new, borne, waiting, levels)
+  require is_score_of(b, best, borne, waiting, levels)
+  require is_score_of(c, other, borne, waiting, levels)
+  require a < b, not is_better(other, best, borne, waiting)
+
+  claim is_better(new, other, borne, waiting) and not is_better(other, new, borne, waiting)
+
+  scores_are_ordered(a, b, c)
+  lesser_score_is_better(c, b, other, best, borne, waiting, levels)
+  lesser_score_is_better(a, c, new, other, borne, waiting, levels)
+  lesser_score_is_better(c, a, other, new, borne, waiting, levels)
+}
+
+spec fn calls_at(slots: [Slot], positions: (Size, Size)) -> Link {
+  require positions.0 < slots.size, positions.1 < slots.size
+
+  (slots[positions.0], slots[positions.1])
+}
