@@ -350,6 +350,36 @@ spec fn are_preferred(chosen: Link, other: Link, borne: [Int], waiting: [Pair]) 
       or is_better(chosen, other, borne, waiting))
 }
 
+// Nobody is passed over for a pair that spoke more recently: if other calls would have brought a
+// pair together, they'd have parted one that has been silent for at least as long.
+pub proof fn no_pair_is_passed_over(chosen: Link, other: Link, borne: [Int], waiting: [Pair]) {
+  require are_longest_first(waiting), are_preferred(chosen, other, borne, waiting)
+
+  claim every pair in waiting {
+    if meet(other, pair) and not meet(chosen, pair) {
+      any kept in waiting {
+        meet(chosen, kept) and not meet(other, kept) and kept.silent_since() <= pair.silent_since()
+      }
+    }
+  }
+
+  if waiting.first_where(pair => meet(other, pair) and not meet(chosen, pair)) is some(longest) {
+    prove every pair in waiting {
+      if meet(other, pair) and not meet(chosen, pair) {
+        longest.silent_since() <= pair.silent_since()
+      }
+    }
+
+    if not waiting.any(
+      kept => meet(chosen, kept)
+        and not meet(other, kept)
+        and kept.silent_since() <= longest.silent_since()
+    ) {
+      ends_one_more(other, chosen, waiting, longest)
+    }
+  }
+}
+
 fn linked_score(first: Slot, second: Slot, borne: [Int], waiting: [Pair]) -> Score {
   claim is_score_of(result, (first, second), borne, waiting, levels_of(borne))
 
