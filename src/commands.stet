@@ -1,6 +1,6 @@
 // What each command does to the record, and what it tells the user.
 import ./clocks { Instant, Minute }
-import ./households { Household, Id, Points }
+import ./households { Household, Id, Points, Start }
 import ./planner { Days, Slot }
 import ./records { Call, Record }
 import ./reports
@@ -8,7 +8,19 @@ import ./reports
 // The request made sense, but can't be carried out as things stand.
 pub data Refused { message: Text }
 
+// The guests are just the households that can come at this time, each with what that costs it.
+spec fn are_right_guests(invited: Map<Id, Points>, family: [Household], start: Start) -> Bool {
+  (every household in family { invited.get(household.id()) == household.cost(start) })
+    and every id, _ in invited {
+      any household in family { household.id() == id }
+    }
+}
+
 fn guest_list(family: [Household], call: Slot) -> Map<Id, Points> {
+  proved require households.have_distinct_ids(family) and planner.is_priced_right(family, call)
+
+  claim are_right_guests(result, family, call.start)
+
   var invited = Map<Id, Points>()
   for index, household in family {
     if call.costs[index] is some(points) { invited[household.id()] = points }
@@ -17,8 +29,47 @@ fn guest_list(family: [Household], call: Slot) -> Map<Id, Points> {
   invited
 }
 
+// There's one call for everyone, or two linked calls that reach everyone between them.
+spec fn reach_everyone(calls: [Call], family: [Household]) -> Bool {
+  opaque
+  match calls {
+    [only] => every each in family { only.invited.has(each.id()) }
+    [first, second] => first.start + 60 <= second.start <= first.start + 24 * 60
+      and (every each in family {
+        first.invited.has(each.id()) or second.invited.has(each.id())
+      })
+      and (any each in family {
+        first.invited.has(each.id()) and second.invited.has(each.id())
+      })
+    else => false
+  }
+}
+
+fn add_calls(edit record: Record, family: [Household], chosen: planner.Plan) {
+  proved require households.have_distinct_ids(family)
+  proved require planner.is_valid(chosen, family)
+
+  spec before = (old record).calls
+  claim record.calls.size == before.size + chosen.calls().size
+  claim identical(record.calls[..before.size], before)
+  claim every index, call in chosen.calls() {
+    spec added = record.calls[before.size + index]
+    added.start == call.start
+      and added.came is none
+      and are_right_guests(added.invited, family, call.start)
+  }
+
+  claim reach_everyone(record.calls[before.size..], family)
+
+  for call in chosen.calls() { record.add_call(call.start, guest_list(family, call)) }
+}
+
 // Without a first day, the search starts a day from now, so that everyone has some notice.
 fn search_start(first_day: Instant?, now: Instant) -> Instant {
+  claim if succeeds {
+    result == if first_day is some(midnight) { max(midnight, now) } else { now + 24 * 60 }
+  }
+
   if first_day is some(midnight) {
     if midnight + clocks.minutes_per_day <= now {
       fail Refused { message: "{clocks.date_text(midnight)} has already passed" }
@@ -45,6 +96,51 @@ pub fn plan(
   first_day: Instant?,
   days: Days,
 ) -> Text {
+  proved require households.have_distinct_ids(family)
+
+  // The calls that the planner chose are added as open calls, and no other call changes.
+  spec before = (old record).calls
+  claim if succeeds {
+    before.size < record.calls.size and identical(record.calls[..before.size], before)
+  }
+
+  claim if succeeds {
+    planner.choose(family, old record, search_start(first_day, now), days) is some(chosen)
+      and record.calls[before.size..].size == chosen.calls().size
+      and every index, call in record.calls[before.size..] {
+        call.start == chosen.calls()[index].start
+      }
+  }
+
+  claim if succeeds {
+    every call in record.calls[before.size..] {
+      call.came is none and are_right_guests(call.invited, family, call.start)
+    }
+  }
+
+  // Nobody is invited to a call in the past, or for even a minute of an impossible hour.
+  claim if succeeds {
+    every call in record.calls[before.size..] { now <= call.start }
+  }
+
+  claim if succeeds {
+    every call in record.calls[before.size..] {
+      every household in family {
+        if call.invited.has(household.id()) {
+          every minute in call.start..call.start + 60 { household.rating_at(minute) is not none }
+        }
+      }
+    }
+  }
+
+  // Nobody is left out.
+  claim if succeeds { reach_everyone(record.calls[before.size..], family) }
+
+  // Only one plan is open at a time.
+  claim if succeeds {
+    every call in before { call.came is not none }
+  }
+
   // Until an open call is settled, we don't know who has borne the most.
   if record.calls.find_where(call => call.is_open()) is some(index) {
     fail Refused {
@@ -60,7 +156,7 @@ pub fn plan(
     fail Refused { message: "no call can reach everyone in the {period}; see `turns hours DATE`" }
   }
 
-  for call in chosen.calls() { record.add_call(call.start, guest_list(family, call)) }
+  add_calls(edit record, family, chosen)
   invite(record, family)
 }
 

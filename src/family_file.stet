@@ -21,8 +21,12 @@ type Draft {
 }
 
 pub fn parse(text: Str) -> List<Household> {
+  claim if succeeds { result.size >= 2 and households.have_distinct_ids(result) }
+
   var drafts = List<Draft>()
   for index, line in text.trim_prefix("\u{feff}").lines() {
+    invariant have_distinct_ids(drafts)
+
     (content, _comment) = line.cut('#')
     read_line(edit drafts, content.words().list(), index + 1) catch e {
       fail Mistake { line: index + 1, message: e.message }
@@ -30,7 +34,13 @@ pub fn parse(text: Str) -> List<Household> {
   }
 
   var family = List<Household>()
-  for draft in drafts { family.push(draft.finish()) }
+  for at, draft in drafts {
+    invariant family.size == at
+      and every index in 0..at { family[index].name == drafts[index].name }
+
+    family.push(draft.finish())
+  }
+
   if family.size < 2 {
     fail Mistake { line: none, message: "a call needs at least two households" }
   }
@@ -38,7 +48,17 @@ pub fn parse(text: Str) -> List<Household> {
   family
 }
 
+spec fn have_distinct_ids(drafts: [Draft]) -> Bool {
+  every later in 0..drafts.size {
+    every earlier in 0..later {
+      households.id_of(drafts[earlier].name) != households.id_of(drafts[later].name)
+    }
+  }
+}
+
 fn read_line(edit drafts: List<Draft>, words: [Str], line: Int) {
+  claim if succeeds and have_distinct_ids(old drafts) { have_distinct_ids(drafts) }
+
   keyword = words.first() else return
   if keyword == "household" {
     drafts.push(Draft { name: new_name(drafts, words[1..]), line })

@@ -28,6 +28,13 @@ pub fn id_of(name: Str) -> Id { unicode.name_key(name) }
 
 pub fn Household.id(self) -> Id { id_of(@name) }
 
+// The record could take two households with the same id for one.
+pub spec fn have_distinct_ids(family: [Household]) -> Bool {
+  every later in 0..family.size {
+    every earlier in 0..later { family[earlier].id() != family[later].id() }
+  }
+}
+
 // Returns false if the household's table runs out too early to tell its time at this minute.
 pub fn Household.knows_time_at(self, minute: Minute) -> Bool {
   last_day = @known_through else return true

@@ -100,7 +100,7 @@ pub fn pairs(family: [Household], record: Record) -> List<Pair> {
 }
 
 // The slot invites just the households that can come, at the cost that each gave.
-spec fn is_priced_right(family: [Household], slot: Slot) -> Bool {
+pub spec fn is_priced_right(family: [Household], slot: Slot) -> Bool {
   slot.costs.size == family.size
     and every index in 0..family.size { slot.costs[index] == family[index].cost(slot.start) }
 }
@@ -486,6 +486,17 @@ fn borne_by(family: [Household], record: Record) -> List<Int> {
   family.map(household => record.borne(household.id()))
 }
 
+// The plan's calls are priced right, and reach everyone.
+pub spec fn is_valid(plan: Plan, family: [Household]) -> Bool {
+  match plan {
+    :single(call) => is_priced_right(family, call)
+      and every each in family { each.cost(call.start) is not none }
+    :linked(first, second) => is_priced_right(family, first)
+      and is_priced_right(family, second)
+      and could_link(first, second)
+  }
+}
+
 // Returns none if no plan that starts in these days can reach everyone.
 pub fn choose(family: [Household], record: Record, from: Instant, days: Days) -> Plan? {
   claim if result is some(plan) {
@@ -515,6 +526,8 @@ pub fn choose(family: [Household], record: Record, from: Instant, days: Days) ->
   claim if result is some(:linked(first, second)) {
     reach_everyone(first, second) and first.start + 60 <= second.start <= first.start + 24 * 60
   }
+
+  claim if result is some(plan) { is_valid(plan, family) }
 
   claim every start in from..from + days * clocks.minutes_per_day {
     if is_on_the_hour(family, start) and family.all(each => each.cost(start) is not none) {
