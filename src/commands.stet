@@ -60,12 +60,20 @@ fn add_calls(edit record: Record, family: [Household], chosen: planner.Plan) {
   }
 
   claim reach_everyone(record.calls[before.size..], family)
+  claim every call in record.calls[before.size..] { can_all_come(call, family) }
 
   for call in chosen.calls() { record.add_call(call.start, guest_list(family, call)) }
 }
 
 // Without a first day, the search starts a day from now, so that everyone has some notice.
 fn search_start(first_day: Instant?, now: Instant) -> Instant {
+  claim fails
+    == if first_day is some(midnight) {
+      midnight + 24 * 60 <= now
+    } else {
+      Instant.of(now + 24 * 60) is none
+    }
+
   claim if succeeds {
     result == if first_day is some(midnight) { max(midnight, now) } else { now + 24 * 60 }
   }
@@ -136,10 +144,17 @@ pub fn plan(
   // Nobody is left out.
   claim if succeeds { reach_everyone(record.calls[before.size..], family) }
 
-  // Only one plan is open at a time.
-  claim if succeeds {
-    every call in before { call.came is not none }
-  }
+  // What it returns is the invitation to what it saved.
+  claim if succeeds { result == invite(record, family) }
+
+  // It's refused just when a call is open, the day has passed, a clock table ends too soon or
+  // there's no plan. A refusal changes nothing.
+  claim succeeds
+    == (before.all(call => call.came is not none)
+      and search_start(first_day, now) returns start
+      and family.all(each => each.knows_time_at(start + days * 24 * 60 + 58))
+      and planner.choose(family, old record, start, days) is not none)
+  claim if fails { identical(record, old record) }
 
   // Until an open call is settled, we don't know who has borne the most.
   if record.calls.find_where(call => call.is_open()) is some(index) {
@@ -157,12 +172,26 @@ pub fn plan(
   }
 
   add_calls(edit record, family, chosen)
+  prove record.calls[before.size].came is none
+  prove every index, call in record.calls {
+    if index < before.size { call.came is not none } else { can_all_come(call, family) }
+  }
+
   invite(record, family)
+}
+
+spec fn can_all_come(call: Call, family: [Household]) -> Bool {
+  every id, _ in call.invited {
+    any guest in family { guest.id() == id and guest.cost(call.start) is not none }
+  }
 }
 
 // The family file may have changed since a call was planned, so this looks again at whether each
 // household can come.
 fn check_guests(family: [Household], number: Int, call: Call) {
+  claim if succeeds { can_all_come(call, family) }
+  claim if households.have_distinct_ids(family) and can_all_come(call, family) { succeeds }
+
   for id, _ in call.invited {
     household = family.first_where(each => each.id() == id)
     if household is some(guest) and guest.cost(call.start) is not none { continue }
@@ -175,6 +204,14 @@ fn check_guests(family: [Household], number: Int, call: Call) {
 
 // Returns the invitations to the open calls.
 pub fn invite(record: Record, family: [Household]) -> Text {
+  proved require households.have_distinct_ids(family)
+
+  // Whatever the record holds, nobody is sent an invitation for an hour that's now impossible.
+  claim succeeds
+    == (record.calls.any(call => call.came is none) and every call in record.calls {
+      if call.came is none { can_all_come(call, family) }
+    })
+
   var invitations = List<Text>()
   for index, call in record.calls {
     if not call.is_open() { continue }
@@ -201,6 +238,23 @@ pub fn settle(
   names: [Text],
   is_correction: Bool,
 ) -> Text {
+  // The record is asked once, about just these names, and its refusal isn't hidden.
+  claim Record.settle.calls.size == 1
+  claim before Record.settle(_, asked, attendees, known, time, corrects) {
+    asked == number
+      and time == now
+      and corrects == is_correction
+      and identical(known, family)
+      and attendees == names.map(name => households.id_of(name))
+  }
+
+  claim succeeds == (Record.settle returned _)
+  claim if fails { identical(record, old record) }
+  claim if succeeds {
+    1 <= number <= record.calls.size
+      and record.calls[number - 1].came_just(names.map(name => households.id_of(name)))
+  }
+
   attendees = names.map(name => households.id_of(name))
   is_new = record.settle(number, attendees, family, now, is_correction) catch refusal {
     fail Refused { message: explain(refusal, family, number) }

@@ -37,6 +37,12 @@ pub spec fn have_distinct_ids(family: [Household]) -> Bool {
 
 // Returns false if the household's table runs out too early to tell its time at this minute.
 pub fn Household.knows_time_at(self, minute: Minute) -> Bool {
+  claim if @known_through is some(day) {
+    result == (minute + @clock.offset_at(minute) < (day.day_number() + 1) * 24 * 60)
+  } else {
+    result
+  }
+
   last_day = @known_through else return true
   @clock.wall_time(minute).floor_div(clocks.minutes_per_day) <= last_day.day_number()
 }
