@@ -46,6 +46,12 @@ type Failure = bad_input(Text) | not_saved(Text)
 
 const year_out_of_range = "the year has to be from 1970 to 9997"
 
+// A file is only ever written by `io.update`, which is all or nothing, and which runs take in turn.
+claim never uses files except [files.read, io.update]
+
+// What's printed is the answer of a command that has finished, so its change has been saved.
+claim before io.write_stdout(text) { last run returned output and text == output.bytes }
+
 fn read_family(options: Options) -> List<Household> {
   path: Path = if options.family is some(file) { file.path() } else { "family.txt" }
   text = io.read_text(path) catch e { fail Failure.bad_input(e.unquoted()) }
@@ -57,6 +63,13 @@ fn read_family(options: Options) -> List<Household> {
 
 fn record_path(options: Options) -> Path {
   if options.calls is some(file) { file.path() } else { "calls.json" }
+}
+
+fn encode_record(record: Record) -> List<u8> {
+  // What's saved reads back as the same record.
+  claim every path: Path { decode_record(path, result) == record }
+
+  concat([json.pretty(json.encode(record)), "\n"])
 }
 
 // A missing record is an empty one. A damaged record isn't, since saving would then erase it.
@@ -83,7 +96,7 @@ fn change_record(path: Path, change: pure fn(edit Record) -> Text fails commands
   io.update(path, contents => {
     var record = decode_record(path, contents)
     output = change(edit record)
-    concat([json.pretty(json.encode(record)), "\n"])
+    encode_record(record)
   }) catch io.Error(e) {
     fail Failure.not_saved("couldn't update the record: {e.unquoted()}")
   }
@@ -107,6 +120,11 @@ fn current_time(options: Options) -> Instant {
 
 // Returns what to print.
 fn run(options: Options) -> Text {
+  // Only these commands write, and each only succeeds once its one update has been saved.
+  spec writes = options.command is :plan(_) | :record(_, _, _) | :cancel(_, _)
+  claim io.update.calls.size <= if writes { 1 } else { 0 }
+  claim if succeeds and writes { io.update returned _ }
+
   family = read_family(options)
   path = record_path(options)
   now = current_time(options)
