@@ -1,5 +1,6 @@
 // These tests run the real main on a simulated machine.
 import server/scenarios { CommandResult, read_file, run_command, write_file }
+import ./model
 import ./samples { example_file }
 
 fn with_example(scene: fn()) {
@@ -197,6 +198,34 @@ test "on weekdays there are two linked calls, which are settled one at a time" w
     expect run_command(plan_weekdays)
       == failure(1, "call 2 is still open, so record who came or cancel it first")
   })
+}
+
+test "the command agrees with a slow model" with scenarios {
+  set_time_limit(120s)
+  var seen = List<Text>()
+  with_example(() => {
+    for seed in 0..400 { seen.append(model.compare_with_model(seed)) }
+  })
+
+  // The families have to be varied enough to try all of these.
+  kinds = [
+    "0 calls",
+    "1 calls",
+    "2 calls",
+    "uninvited",
+    "after the first day",
+    "off the UTC hour",
+    "after the clocks go back",
+    "at a clock change",
+  ]
+
+  for kind in kinds { expect seen.count(each => each == kind) >= 100 }
+}
+
+// `stet test --for` keeps trying new families here.
+test "the command agrees with the model on any seed" (seed: u32) with scenarios {
+  set_time_limit(120s)
+  with_example(() => { _ = model.compare_with_model(seed) })
 }
 
 table Writer | arguments: Str {

@@ -1,148 +1,366 @@
-// Compares the planner with a slow model that follows README.md's words, over several days of
-// calls in small generated families. The model calls none of the planner's or the record's code.
+// A slow model of the whole command, which follows README.md's words. It calls none of the
+// program's code, and has its own calendar. main.tests compares the two on generated families.
+import json { Json }
 import random
-import ./family_file
-import ./households
-import ./planner
-import ./records { Record }
-import ./samples { at }
+import server/scenarios { read_file, run_command, write_file }
 
-type Rating = Int where 0 <= it <= 2
-type Zone = Int where 0 <= it <= 3
+// Times are in minutes from the start of Wednesday 1 December 2027, in UTC.
+const minutes_before_origin = 21_153 * 1440
 
-// A household rates each three hours of its day, and its clocks may go forward at noon UTC.
-data Home { zone: Zone, ratings: List<Rating?>, changes_clocks: Bool }
+const weekdays: [Str; 7] = [
+  "Wednesday", "Thursday", "Friday", "Saturday", "Sunday", "Monday", "Tuesday",
+]
 
-data Past { borne: List<Int>, last_spoke: Map<(Int, Int), Int> = Map() }
+table Month | title: Str | year: Int | number: Int | length: Int {
+  december  | "December" | 2027      | 12          | 31
+  january   | "January"  | 2028      | 1           | 31
+  february  | "February" | 2028      | 2           | 29
+  march     | "March"    | 2028      | 3           | 31
+  april     | "April"    | 2028      | 4           | 30
+}
 
-// The offsets are whole hours apart, but don't line up with the ratings' three hours.
-fn Home.offset(self) -> Int { @zone * 5 }
+fn month_and_day(time: Int) -> (Month, Int) {
+  var day = time / 1440 + 1
+  for month in Month.all {
+    if day <= month.length { return (month, day) }
+    day -= month.length
+  }
 
-fn Home.text(self, name: Int) -> Text {
-  var text = "household {name}\nclock UTC+{@offset().zero_pad(2)}:00\n"
-  if @changes_clocks {
-    wall = "2027-01-{(9 + (12 + @offset()) / 24).zero_pad(2)} {((12 + @offset()) % 24).zero_pad(2)}"
-    text += "change {wall}:00 UTC+{(@offset() + 1).zero_pad(2)}:00\n"
+  panic("the model's calendar has run out")
+}
+
+fn short_date(time: Int) -> Text {
+  (month, day) = month_and_day(time)
+  "{month.year}-{month.number.zero_pad(2)}-{day.zero_pad(2)}"
+}
+
+fn long_date(time: Int) -> Text {
+  (month, day) = month_and_day(time)
+  "{weekdays[time / 1440 % 7]} {day} {month.title} {month.year}"
+}
+
+fn face(time: Int) -> Text { "{(time / 60 % 24).zero_pad(2)}:{(time % 60).zero_pad(2)}" }
+
+fn utc(time: Int) -> Text { "{short_date(time)} {face(time)} UTC" }
+
+fn zone(offset: Int) -> Text {
+  if offset < 0 { "UTC-{face(-offset)}" } else { "UTC+{face(offset)}" }
+}
+
+fn in_points(points: Int) -> Text {
+  if points == 1 { "1 point" } else { "{points} points" }
+}
+
+// The clocks move by this many minutes, forward or back.
+data Shift { at: Int, by: Int }
+
+// A household rates each three hours of its week, from the start of Wednesday. Its offset and its
+// shifts are all in whole quarters of an hour.
+data Home { name: Text, first_offset: Int, shifts: List<Shift>, ratings: List<Int?> }
+
+fn Home.offset(self, time: Int) -> Int {
+  @first_offset + @shifts.sum(shift => if shift.at <= time { shift.by } else { 0 })
+}
+
+fn Home.text(self) -> Text {
+  var text = "household {@name}\nclock {zone(@first_offset)}\n"
+  for shift in @shifts {
+    wall = shift.at + @offset(shift.at - 1)
+    text += "change {short_date(wall)} {face(wall)} {zone(@offset(shift.at))}\n"
   }
 
   for part, rating in @ratings {
     word = if rating is some(points) { "{points}" } else { "impossible" }
-    text += "hours daily {part * 3}-{part * 3 + 3} {word}\n"
+    text += "hours {weekdays[part / 8][..3]} {part % 8 * 3}-{part % 8 * 3 + 3} {word}\n"
   }
 
   text
 }
 
-// `hour` counts from the start of 9 January 2027 in UTC.
-fn Home.points(self, hour: Int) -> Rating? {
-  shift = if @changes_clocks and hour >= 12 { 1 } else { 0 }
-  @ratings[(hour + @offset() + shift) % 24 / 3]
-}
-
-// Lists every allowed plan, as the hours of its calls, earliest first.
-fn allowed_plans(homes: [Home], from: Int) -> List<List<Int>> {
-  var singles = List<List<Int>>(), doubles = List<List<Int>>()
-  for first in from..from + 24 {
-    if homes.all(home => home.points(first) is not none) { singles.push([first]) }
-    for second in first + 1..from + 24 {
-      calls = homes.map(home => [first, second].count(hour => home.points(hour) is not none))
-      if not calls.has(0) and calls.has(2) { doubles.push([first, second]) }
-    }
+fn Home.points(self, start: Int) -> Int? {
+  var worst = 0
+  for time in start..start + 60 by 15 {
+    worst = max(worst, try @ratings[(time + @offset(time)) / 180 % 56])
   }
 
-  if singles.is_empty() { doubles } else { singles }
+  worst
 }
 
-// Lists what matters about a plan, most important first. Less is better.
-fn demerits(homes: [Home], past: Past, plan: [Int]) -> List<Int> {
-  // The pairs left apart are counted for each time at which some pair last spoke, never first.
-  var apart = List<Int>()
-  for a in 0..homes.size {
-    for b in 0..a {
-      meet = plan.any(hour => [a, b].all(each => homes[each].points(hour) is not none))
-      if not meet { apart.push(past.last_spoke.get((a, b)) else -1) }
+// These have the form of calls.json, and a household's id there is its name in lower case.
+data Call { start: Int, invited: Map<Text, Int>, came: Map<Text, Int>? = none }
+data Saved is Json { calls: List<Call> }
+
+data Family { homes: List<Home>, calls: List<Call> = [] }
+
+fn Home.id(self) -> Text { @name.lower_ascii() }
+
+fn Family.borne(self, home: Home) -> Int {
+  @calls.sum(call => if call.came is some(came) { came.get(home.id()) else 0 } else { 0 })
+}
+
+// Returns -1 for never.
+fn Family.last_spoke(self, a: Home, b: Home) -> Int {
+  together =
+    @calls.filter(call => call.came is some(came) and came.has(a.id()) and came.has(b.id()))
+  together.map(call => call.start).max() else -1
+}
+
+// A time for a call, and what it would cost each household.
+data Option { start: Int, points: List<Int?> }
+
+fn Family.options(self, from: Int, days: Int) -> List<Option> {
+  var found = List<Option>()
+  for start in from.round_up(15)..from + days * 1440 by 15 {
+    if @homes.any(home => (start + home.offset(start)) % 60 == 0) {
+      found.push(Option { start, points: @homes.map(home => home.points(start)) })
     }
-  }
-
-  var found: List<Int> = [apart.count(hour => hour == -1)]
-  for spoke in past.last_spoke.values().sorted() { found.push(apart.count(hour => hour == spoke)) }
-
-  // Then comes the total, and then what falls on those who have borne at least each amount.
-  charges = homes.map(home => plan.sum(hour => Int(home.points(hour) else 0)))
-  found.push(charges.sum())
-  for amount in reverse 0..=(past.borne.max() else 0) {
-    shares = List.filled_by(homes.size, i => if past.borne[i] >= amount { charges[i] } else { 0 })
-    found.push(shares.sum())
   }
 
   found
 }
 
-fn expected_plan(homes: [Home], past: Past, from: Int) -> List<Int> {
-  var best = List<Int>()
-  for plan in allowed_plans(homes, from) {
-    if best.is_empty() or demerits(homes, past, plan) < demerits(homes, past, best) { best = plan }
+// Lists every allowed plan, earliest first.
+fn allowed_plans(options: [Option]) -> List<List<Option>> {
+  var plans = List<List<Option>>()
+  for option in options {
+    if not option.points.has(none) { plans.push([option]) }
   }
 
-  best
-}
-
-fn Past.attend(edit self, homes: [Home], hour: Int, came: [Int]) {
-  for a in came {
-    @borne[a] += homes[a].points(hour) else panic("only the invited come")
-    for b in came {
-      if b < a { @last_spoke[(a, b)] = hour }
+  if not plans.is_empty() { return plans }
+  for first in options {
+    for second in options {
+      if not (60 <= second.start - first.start <= 1440) { continue }
+      calls = List.filled_by(
+        first.points.size,
+        i => Int(first.points[i] is not none) + Int(second.points[i] is not none),
+      )
+      if not calls.has(0) and calls.has(2) { plans.push([first, second]) }
     }
   }
+
+  plans
 }
 
-fn random_home(edit rng: random.Rng) -> Home {
-  var ratings = List<Rating?>()
-  for _ in 0..8 {
-    ratings.push(if rng.chance(0.5) { none } else { rng.below(3) })
+// Lists what matters about a plan, most important first. Less is better.
+fn demerits(plan: [Option], borne: [Int], last_spoke: Map<(Int, Int), Int>) -> List<Int> {
+  // The pairs left apart are counted for each time at which some pair last spoke, never first.
+  var apart = List<Int>()
+  for (a, b), spoke in last_spoke {
+    meet = plan.any(call => call.points[a] is not none and call.points[b] is not none)
+    if not meet { apart.push(spoke) }
   }
 
-  Home { zone: rng.below(4), ratings, changes_clocks: rng.chance(0.3) }
+  var found = last_spoke.values().sorted().map(spoke => apart.count(each => each == spoke))
+
+  // Then comes the total, and then what falls on those who have borne at least each amount.
+  charges = List.filled_by(borne.size, i => plan.sum(call => call.points[i] else 0))
+  found.push(charges.sum())
+  for amount in borne.sorted().reversed() {
+    found.push(
+      List.filled_by(borne.size, i => if borne[i] >= amount { charges[i] } else { 0 }).sum()
+    )
+  }
+
+  found
 }
 
-// Plans six days for a family of three to five, and returns how many calls each day had.
-fn compare_with_model(seed: Int) -> List<Int> {
-  var rng = random.new(seed), homes = List<Home>(), call_counts = List<Int>()
-  for _ in 0..3 + rng.below(3) { homes.push(random_home(edit rng)) }
-  family = family_file.parse(List.filled_by(homes.size, i => homes[i].text(i)).join(""))
-  origin = at("2027-01-09 00:00")
-  var record = Record(), past = Past { borne: List.filled(homes.size, 0) }
-  for day in 0..6 {
-    expected = expected_plan(homes, past, day * 24)
-    chosen = planner.choose(family, record, origin + day * 1440, 1)
-    calls = if chosen is some(plan) { plan.calls() } else { [] }
-    expect calls.map(call => call.start - origin) == expected.map(hour => hour * 60)
+// Adds the best plan's calls, if there is one, and returns how many it has.
+fn Family.plan(edit self, from: Int, days: Int) -> Int {
+  borne = @homes.map(home => @borne(home))
+  var last_spoke = Map<(Int, Int), Int>()
+  for a in 0..@homes.size {
+    for b in 0..a { last_spoke[(a, b)] = @last_spoke(@homes[a], @homes[b]) }
+  }
 
-    for index, hour in expected {
-      var invited = Map<Text, households.Points>(), came = List<Int>()
-      for i, home in homes {
-        expect calls[index].costs[i] == home.points(hour)
-        invited["{i}"] = home.points(hour) else continue
-        if rng.chance(0.8) { came.push(i) }
-      }
+  plans = allowed_plans(@options(from, days))
+  best = plans.min_by(plan => demerits(plan, borne, last_spoke)) else return 0
+  for option in best {
+    var invited = Map<Text, Int>()
+    for i, home in @homes { invited[home.id()] = option.points[i] else continue }
+    @calls.push(Call { start: option.start, invited })
+  }
 
-      record.add_call(calls[index].start, invited)
-      _ = record.settle(record.calls.size, came.map(i => "{i}"), family, origin + 9999, false)
-      past.attend(homes, hour, came)
+  best.size
+}
+
+fn Family.invitation(self) -> Text {
+  open = @calls.filter(call => call.came is none)
+  var text = ""
+  if open is [first, second] {
+    on_both = @homes.filter(home => first.invited.has(home.id()) and second.invited.has(home.id()))
+    text += "No single hour works for everyone, so there are two linked calls.\n"
+    text += "On both, to carry the news: {on_both.map(home => home.name).join(", ")}.\n"
+  }
+
+  for index, call in @calls {
+    if call.came is not none { continue }
+    text += "You're invited to family call {index + 1}, for an hour from {utc(call.start)}.\n"
+    for home in @homes {
+      points = call.invited.get(home.id()) else continue
+      offset = home.offset(call.start)
+      wall = call.start + offset
+      text += "{home.name} {long_date(wall)} {face(wall)} ({zone(offset)}) {in_points(points)}\n"
+    }
+  }
+
+  text
+}
+
+// Records who came, and returns what should be said about it.
+fn Family.settle(edit self, index: Int, guests: [Home]) -> Text {
+  edit call = @calls[index]
+  var came = Map<Text, Int>(), text = "Call {index + 1}, at {utc(call.start)}, is recorded.\n"
+  for home in guests {
+    worst = home.ratings.map(rating => rating else 0).max() else 0
+    came[home.id()] = call.invited.get(home.id()) else worst
+    how = if call.invited.has(home.id()) { "came" } else { "came uninvited" }
+    text += "{home.name} {how} {in_points(came[home.id()])}\n"
+  }
+
+  for home in @homes {
+    if call.invited.has(home.id()) and not came.has(home.id()) {
+      text += "{home.name} didn't come not charged\n"
+    }
+  }
+
+  if call.came == came {
+    return "The record already says that about call {index + 1}, so nothing changes."
+  }
+
+  call.came = came
+  if guests.is_empty() { "Call {index + 1} is canceled, and nobody is charged." } else { text }
+}
+
+// This is only right once every call is settled.
+fn Family.status(self) -> Text {
+  var text = "Borne so far, most first:\n", silences = List<(Int, Text)>()
+  for home in @homes.sorted_by(each => -@borne(each)) {
+    calls = @calls.count(call => call.came is some(came) and came.has(home.id()))
+    text += "{home.name} {in_points(@borne(home))} {calls.with_noun("call", "calls")}\n"
+  }
+
+  for i, a in @homes {
+    for b in @homes[i + 1..] { silences.push((@last_spoke(a, b), "{a.name} and {b.name}")) }
+  }
+
+  text += "Last spoke, longest ago first:\n"
+  for (spoke, pair) in silences.sorted_by(silence => silence.0) {
+    text += if spoke < 0 { "{pair} never\n" } else { "{pair} {utc(spoke)}\n" }
+  }
+
+  text + "No call is open."
+}
+
+fn pick(edit rng: random.Rng, choices: [Int]) -> Int { choices[rng.below(choices.size)] }
+
+fn random_rating(edit rng: random.Rng) -> Int? {
+  if rng.chance(0.55) { none } else { rng.below(3) }
+}
+
+// Most of a household's days are alike, which gives the ties that the preferences have to break.
+fn random_home(edit rng: random.Rng, name: Str, first_day: Int) -> Home {
+  var ratings = List<Int?>(), shifts = List<Shift>(), at = first_day
+  for part in 0..56 {
+    ratings.push(
+      if part < 8 or rng.chance(0.1) { random_rating(edit rng) } else { ratings[part % 8] }
+    )
+  }
+
+  for _ in 0..rng.below(4) {
+    at += 180 + 30 * rng.below(200)
+    shifts.push(Shift { at, by: pick(edit rng, [-60, -60, -30, 30, 60, 60]) })
+  }
+
+  first_offset = pick(edit rng, [-720, -480, -300, -210, -180, 0, 120, 345, 600, 660, 840])
+  Home { name, first_offset, shifts, ratings }
+}
+
+// The model doesn't line up its columns, or leave blank lines.
+fn words_by_line(text: Str) -> List<Text> {
+  text.lines().filter(line => not line.is_blank()).map(line => line.words().list().join(" "))
+}
+
+fn Family.expect_command(self, command: Str, now: Int, exit_code: Int, output: Str) {
+  result = run_command("{command} --now {short_date(now)}T{face(now)}:00Z")
+  expect (result.exit_code, words_by_line(result.stdout)) == (exit_code, words_by_line(output))
+  saved = json.decode<Saved>(read_file("calls.json") else `{"calls":[]}`)
+  expect saved.calls.map(call => Call { ..call, start: call.start - minutes_before_origin })
+    == @calls
+}
+
+// Returns how many came uninvited.
+fn Family.settle_at_random(edit self, edit rng: random.Rng, index: Int, now: Int) -> Int {
+  var guests = List<Home>(), uninvited = 0
+  for home in @homes {
+    is_invited = @calls[index].invited.has(home.id())
+    if rng.chance(if is_invited { 0.75 } else { 0.1 }) {
+      guests.push(home)
+      if not is_invited { uninvited += 1 }
+    }
+  }
+
+  verb = if guests.is_empty() { "cancel" } else { "record" }
+  flag = if @calls[index].came is none { "" } else { "--correct" }
+  output = @settle(index, guests)
+  @expect_command(
+    "{verb} {index + 1} {guests.map(home => home.name).join(" ")} {flag}",
+    now,
+    0,
+    output,
+  )
+  uninvited
+}
+
+// Has a family of three to five plan six times, and expects the program to print and save what the
+// model does. Returns a word for each notable thing that happened.
+pub fn compare_with_model(seed: Int) -> List<Text> {
+  var rng = random.new(seed), family = Family { homes: [] }, seen = List<Text>()
+  var now = (20 + rng.below(75)) * 1440 + rng.below(1440)
+  for name in ["Ada", "Bo", "Cy", "Di", "Ed"][..3 + rng.below(3)] {
+    family.homes.push(random_home(edit rng, name, now.round_up(1440)))
+  }
+
+  write_file("family.txt", family.homes.map(home => home.text()).join(""))
+  write_file("calls.json", `{"calls":[]}`)
+  for _ in 0..6 {
+    days = pick(edit rng, [1, 1, 2, 3])
+    var command = "plan --days {days}", from = now + 1440
+    if rng.chance(0.5) {
+      day = (now / 1440 + rng.below(2)) * 1440
+      command += " --from {short_date(day)}"
+      from = max(day, now)
     }
 
-    expect family.map(household => record.borne(household.id())) == past.borne
-    call_counts.push(calls.size)
+    count = family.plan(from, days)
+    family.expect_command(command, now, if count == 0 { 1 } else { 0 }, family.invitation())
+    seen.push("{count} calls")
+    for index in family.calls.size - count..family.calls.size {
+      call = family.calls[index]
+      seen.append(family.notable(call, from))
+      now = call.start + rng.below(300)
+      if family.settle_at_random(edit rng, index, now) > 0 { seen.push("uninvited") }
+    }
+
+    if count == 0 { now += 1440 }
+    if not family.calls.is_empty() and rng.chance(0.2) {
+      _ = family.settle_at_random(edit rng, rng.below(family.calls.size), now)
+    }
   }
 
-  call_counts
+  family.expect_command("status", now, 0, family.status())
+  seen
 }
 
-test "the planner agrees with the model" {
-  set_time_limit(120s)
-  var call_counts = List<Int>()
-  for seed in 0..400 { call_counts.append(compare_with_model(seed)) }
+fn Family.notable(self, call: Call, from: Int) -> List<Text> {
+  var seen = List<Text>()
+  if call.start >= from + 1440 { seen.push("after the first day") }
+  if call.start % 60 != 0 { seen.push("off the UTC hour") }
+  for home in @homes.filter(each => call.invited.has(each.id())) {
+    for shift in home.shifts {
+      if shift.by < 0 and from < shift.at <= call.start { seen.push("after the clocks go back") }
+      if (shift.at - call.start).abs() <= 60 { seen.push("at a clock change") }
+    }
+  }
 
-  // The families have to be varied enough to need no plan, one call and two.
-  for calls in 0..=2 { expect call_counts.count(each => each == calls) >= 30 }
+  seen
 }
