@@ -108,14 +108,13 @@ fn start_of(date: time.Date) -> Instant {
   clocks.midnight(date) else fail Failure.bad_input(year_out_of_range)
 }
 
-fn current_time(options: Options) -> Instant {
-  moment = if options.now is some(text) {
-    time.parse(text) else fail Failure.bad_input("--now needs a time like 2027-01-09T21:00:00Z")
-  } else {
-    Clock.now()
-  }
+fn current_moment(options: Options) -> Moment {
+  text = options.now else return Clock.now()
+  time.parse(text) else fail Failure.bad_input("--now needs a time like 2027-01-09T21:00:00Z")
+}
 
-  Instant.of(moment.seconds().floor_div(60)) else fail Failure.bad_input(year_out_of_range)
+fn instant(minutes: Int) -> Instant {
+  Instant.of(minutes) else fail Failure.bad_input(year_out_of_range)
 }
 
 // Returns what to print.
@@ -127,12 +126,16 @@ fn run(options: Options) -> Text {
 
   family = read_family(options)
   path = record_path(options)
-  now = current_time(options)
+  moment = current_moment(options)
+  now = instant(moment.ms().floor_div(60_000))
   match options.command {
     :plan(search) => {
       first_day: Instant? = if search.from is some(date) { start_of(date) } else { none }
+
+      // A minute that has begun is in the past.
+      next_minute = instant(moment.ms().ceil_div(60_000))
       change_record(path, (edit record) => {
-        commands.plan(edit record, family, now, first_day, search.days)
+        commands.plan(edit record, family, next_minute, first_day, search.days)
       })
     }
     :invite => commands.invite(read_record(path), family)

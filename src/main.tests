@@ -64,6 +64,14 @@ test "a plan gives a day's notice, unless it's asked for today" with scenarios {
   })
 }
 
+test "a call isn't planned for a minute that has already begun" with scenarios {
+  with_example(() => {
+    (now, start) = each(("12:00:00", "12:00"), ("12:00:00.5", "19:00"), ("12:00:45", "19:00"))
+    expect run_command("plan --from 2027-01-09 --days 1 --now 2027-01-09T{now}Z").stdout
+      .contains("from 2027-01-09 {start} UTC")
+  })
+}
+
 test "an invitation isn't repeated once its hour has become impossible" with scenarios {
   with_example(() => {
     expect run_command(plan_saturday).exit_code == 0
