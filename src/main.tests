@@ -29,6 +29,14 @@ test "bad input is explained" with scenarios {
     expect run_command("hours 2027-01-09 --family gone.txt")
       == failure(2, "gone.txt: no such file or folder")
     expect run_command("hours 1969-01-09") == failure(2, "the year has to be from 1970 to 9997")
+    write_file("other.txt", "")
+    expect run_command("--family other.txt status")
+      == failure(2, "other.txt: a call needs at least two households")
+    expect run_command("plan --now tomorrow")
+      == failure(2, "--now needs a time like 2027-01-09T21:00:00Z")
+    expect run_command("plan --now {each("1969-12-31T23:59:59Z", "9998-01-01T00:00:00Z")}")
+      == failure(2, "the year has to be from 1970 to 9997")
+    expect run_command("plan --now 9997-12-31T00:00:00Z") == failure(1, "it's too late in 9997")
   })
 }
 
@@ -103,11 +111,29 @@ test "no call is planned past the end of a clock table" with scenarios {
 
 test "a damaged record is reported, and left alone" with scenarios {
   with_example(() => {
-    damaged = each("", "\{}", `{"calls":[{"start":0,"invited":{"a":1.5}}]}`, `{"calls":[],"x":1}`)
+    damaged = each(
+      "",
+      "\{}",
+      `{"calls":[{"start":0,"invited":{"a":1.5}}]}`,
+      `{"calls":[],"x":1}`,
+      `{"calls":[{"start":0,"invited":{"a":1},"came":{"a":1,"a":1}}]}`,
+      `{"calls":[{"start":0,"invited":{"a":1},"came":{"a":-1}}]}`,
+      `{"calls":[{"start":0,"invited":{"a":1}}`,
+    )
     write_file("calls.json", damaged)
-    result = run_command(each(plan_saturday, "invite"))
+    result = run_command(each(plan_saturday, "invite", "status", "record 1 Beirut", "cancel 1"))
     expect result.exit_code == 2 and result.stderr.contains("calls.json isn't a valid record")
     expect read_file("calls.json") == damaged
+  })
+}
+
+test "a record that can't be read isn't taken for an empty one" with scenarios {
+  with_example(() => {
+    write_file("folder/file", "")
+    expect run_command("--calls folder {each("status", "invite")}")
+      == failure(2, "folder: it's a folder")
+    expect run_command("--calls folder {plan_saturday}")
+      == failure(3, "couldn't update the record: folder: it's a folder")
   })
 }
 
@@ -135,6 +161,23 @@ test "who came is recorded once, and can be corrected" with scenarios {
     expect read_file("calls.json") == saved
     expect run_command("cancel 1 --correct").stdout
       == "Call 1 is canceled, and nobody is charged.\n"
+  })
+}
+
+test "a call costs what its invitation said, though a rating has changed" with scenarios {
+  with_example(() => {
+    expect run_command(plan_saturday).exit_code == 0
+    write_file("family.txt", example_file().replace("23-24 2", each("23-24 9", "23-24 impossible")))
+    expect run_command("record 1 Sydney {after_the_call}").exit_code == 0
+    expect run_command("status").stdout.contains("Sydney     2 points  1 call")
+  })
+}
+
+test "without --now, the time is the machine's" with scenarios {
+  with_example(() => {
+    // The simulated clock starts on Monday 1 March 2027.
+    expect run_command("plan").stdout.contains("from 2027-03-06 12:00 UTC")
+    expect run_command("record 1 Beirut") == failure(1, "call 1 hasn't started yet")
   })
 }
 

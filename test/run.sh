@@ -43,6 +43,15 @@ expect_exit 0 "$PROGRAM" invite --calls elsewhere/calls.json
 expect_exit 2 "$PROGRAM" plan --calls family.txt
 cmp family.txt "$(dirname "$0")/../family.example.txt"
 
+# An invitation that can't be printed is reported, and isn't lost.
+if [ -w /dev/full ]; then
+  code=0
+  "$PROGRAM" plan --calls unprinted.json --now 2027-01-07T08:00:00Z > /dev/full 2> err || code=$?
+  [ "$code" = 3 ]
+  expect_text err 'the output was lost'
+  expect_exit 0 "$PROGRAM" invite --calls unprinted.json
+fi
+
 expect_exit 2 "$PROGRAM" hours 2027-01-09 --family missing
 expect_text err 'no such file or folder'
 
