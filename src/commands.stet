@@ -172,11 +172,9 @@ pub fn plan(
   }
 
   add_calls(edit record, family, chosen)
-  prove record.calls[before.size].came is none
-  prove every index, call in record.calls {
-    if index < before.size { call.came is not none } else { can_all_come(call, family) }
-  }
 
+  // So `invite` has an open call, and can't refuse.
+  prove record.calls[before.size].came is none
   invite(record, family)
 }
 

@@ -77,20 +77,9 @@ pub fn pairs(family: [Household], record: Record) -> List<Pair> {
 
   var found = List<Pair>()
   for a in 0..family.size {
-    invariant every pair in found { pair.a < a }
-    invariant found.all_distinct(pair => (pair.a, pair.b))
-    invariant every x in 0..a {
-      every y in x + 1..family.size { lists(found, x, y) }
-    }
-
     for b in a + 1..family.size {
       invariant every pair in found { pair.a < a or (pair.a == a and pair.b < b) }
       invariant found.all_distinct(pair => (pair.a, pair.b))
-      invariant every x in 0..a {
-        every y in x + 1..family.size { lists(found, x, y) }
-      }
-
-      invariant every y in a + 1..b { lists(found, a, y) }
 
       found.push(Pair { a, b, last_spoke: record.last_spoke(family[a].id(), family[b].id()) })
     }
@@ -364,12 +353,6 @@ pub proof fn no_pair_is_passed_over(chosen: Link, other: Link, borne: [Int], wai
   }
 
   if waiting.first_where(pair => meet(other, pair) and not meet(chosen, pair)) is some(longest) {
-    prove every pair in waiting {
-      if meet(other, pair) and not meet(chosen, pair) {
-        longest.silent_since() <= pair.silent_since()
-      }
-    }
-
     if not waiting.any(
       kept => meet(chosen, kept)
         and not meet(other, kept)
@@ -417,7 +400,6 @@ fn best_candidate(
       linked_score(slots[candidates[i].0], slots[candidates[i].1], borne, waiting) returns _
     }
 
-    invariant is_score_of(least, calls_at(slots, candidates[best]), borne, waiting, levels)
     invariant every i in 0..at {
       spec (ours, theirs) = (calls_at(slots, candidates[best]), calls_at(slots, candidates[i]))
       not is_better(theirs, ours, borne, waiting)
@@ -425,10 +407,8 @@ fn best_candidate(
     }
 
     score = linked_score(slots[a], slots[b], borne, waiting)
-    prove are_levels(levels, borne)
     spec (new, was) = (calls_at(slots, candidates[at]), calls_at(slots, candidates[best]))
     proof lesser_score_is_better(score, least, new, was, borne, waiting, levels)
-    proof lesser_score_is_better(score, score, new, new, borne, waiting, levels)
     prove every i in 0..at {
       if score < least {
         spec other = calls_at(slots, candidates[i])

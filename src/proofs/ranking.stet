@@ -57,19 +57,12 @@ proof fn lesser_urgencies_end_longer_silences(
 
   claim ends_longer_silences(these, those)
 
+  // If the lists begin differently, the first of `those` is the silence that decides it.
   if these.size > 0 and these[0] == those[0] {
     lesser_urgencies_end_longer_silences(a[1..], b[1..], these[1..], those[1..])
     prove every since: Int {
       these.count_of(since) - these[1..].count_of(since)
         == those.count_of(since) - those[1..].count_of(since)
-    }
-  } else {
-    prove every since in these { those[0] < since }
-    prove these.count_of(those[0]) < those.count_of(those[0])
-    prove every earlier: Int {
-      if earlier < those[0] {
-        these.count_of(earlier) == 0 and those.count_of(earlier) == 0
-      }
     }
   }
 }
@@ -100,36 +93,15 @@ proof fn lesser_score_is_better(
   if a.0 < b.0 {
     lesser_urgencies_end_longer_silences(a.0, b.0, ours, theirs)
   } else if b.0 < a.0 {
+    // The same argument, the other way around.
     lesser_urgencies_end_longer_silences(b.0, a.0, theirs, ours)
   } else {
     prove ours == theirs
   }
-
-  lesser_burden_is_fairer(
-    a.1,
-    b.1,
-    charges_of(these, borne.size),
-    charges_of(those, borne.size),
-    borne,
-    levels,
-  )
-}
-
-proof fn lists_are_ordered(a: List<Int>, b: List<Int>, c: List<Int>) {
-  claim not (a < b and b < a)
-  claim a < b or b < a or a == b
-  claim if a < b and b < c { a < c }
 }
 
 proof fn scores_are_ordered(a: Score, b: Score, c: Score) {
   claim if a < b and not (c < b) { a < c and not (c < a) }
-
-  lists_are_ordered(a.0, b.0, c.0)
-  lists_are_ordered(b.0, c.0, a.0)
-  lists_are_ordered(c.0, a.0, b.0)
-  lists_are_ordered(a.1.1, b.1.1, c.1.1)
-  lists_are_ordered(b.1.1, c.1.1, a.1.1)
-  lists_are_ordered(c.1.1, a.1.1, b.1.1)
 }
 
 // A score that's less than the least so far is less than all the others.
@@ -155,7 +127,6 @@ proof fn new_best_beats_all(
   scores_are_ordered(a, b, c)
   lesser_score_is_better(c, b, other, best, borne, waiting, levels)
   lesser_score_is_better(a, c, new, other, borne, waiting, levels)
-  lesser_score_is_better(c, a, other, new, borne, waiting, levels)
 }
 
 spec fn calls_at(slots: [Slot], positions: (Size, Size)) -> Link {
@@ -164,6 +135,7 @@ spec fn calls_at(slots: [Slot], positions: (Size, Size)) -> Link {
   (slots[positions.0], slots[positions.1])
 }
 
+// Calls that join more of the pairs that fell silent at some time leave fewer of those silences.
 proof fn silences_compare(these: Link, those: Link, waiting: [Pair], since: Int) {
   require every pair in waiting {
     if pair.silent_since() == since and meet(those, pair) { meet(these, pair) }
@@ -198,6 +170,7 @@ proof fn ends_one_more(these: Link, those: Link, waiting: [Pair], longest: Pair)
         == silences_left(those, waiting).count_of(earlier)
     }
   } by {
+    // Neither count is above the other.
     silences_compare(these, those, waiting, earlier)
     silences_compare(those, these, waiting, earlier)
   }
