@@ -164,6 +164,15 @@ test "who came is recorded once, and can be corrected" with scenarios {
   })
 }
 
+test "an invitation keeps its guests and points when the family file changes" with scenarios {
+  with_example(() => {
+    expect run_command(plan_saturday).exit_code == 0
+    newcomer = "household Paris\nclock UTC+01:00\nhours daily 00-24 0"
+    write_file("family.txt", example_file().replace("23-24 2", "23-24 9") + newcomer)
+    expect run_command("invite") == CommandResult { stdout: first_invitation }
+  })
+}
+
 test "a call costs what its invitation said, though a rating has changed" with scenarios {
   with_example(() => {
     expect run_command(plan_saturday).exit_code == 0

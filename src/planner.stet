@@ -564,7 +564,7 @@ pub fn choose(family: [Household], record: Record, from: Instant, days: Days) ->
   slots = slots_in(family, from, days)
   borne = borne_by(family, record)
   if best_single(slots, borne) is some(call) {
-    // The call is as fair as any slot, and every hour that the last claim speaks of has a slot.
+    // The call is as fair as any slot, and every hour that the claims speak of has a slot.
     prove every start in from..from + days * clocks.minutes_per_day {
       if is_on_the_hour(family, start) and slot_at(family, start).invites_everyone() {
         is_as_fair(call.charges(), slot_at(family, start).charges(), borne)
