@@ -16,9 +16,11 @@
 
 ## Other rules
 - A new call can't be planned while one is open. Each of two linked calls is recorded or canceled by itself.
-- No call is planned in the past, and attendance can't be recorded before a call starts.
+- No call is planned in the past, or for a minute that has already begun, and attendance can't be recorded before a call starts.
+- If `--from` names today, the search begins now, and still lasts `--days` times 24 hours.
 - A call's points are fixed when it's planned. Changing a rating later doesn't change them. A household that came uninvited has its points fixed when it's first recorded, and a correction that still names it keeps them.
 - If the family file has changed so that an invited household can't come, `invite` refuses, and the call has to be canceled and planned again. It can still be recorded if it went ahead.
+- `invite` doesn't add a household that joined after the call was planned, and doesn't look at `through` days again.
 - `plan` refuses if any call that it would consider could run past a household's `through` day.
 - A household that came is charged even if nobody else did, and one that's on both linked calls is charged for each.
 - Two households have spoken only if they were on the same call. News that's carried between linked calls doesn't count.

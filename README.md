@@ -71,16 +71,40 @@ If any hour suits everyone, there's one call. Otherwise there are two, which rea
 4. The earliest time.
 
 ## What's proved, and what isn't
-**Proved** of the plan that's chosen, for any family and record:
-- Nobody is invited for even a minute that they rated impossible, and a call costs a household the worst rating that it touches. The offset used is that of the household's latest clock change. Reading the family file, and finding the weekday and hour from that offset, are only tested.
-- A single call invites everyone, and there is one whenever an hour suits everyone. Two linked calls reach everyone, have a household in common, don't overlap and start within 24 hours. Which times count as on the hour, and that two calls are found whenever they exist, are only tested.
-- No other hour that suits everyone has a lower total than the single call. If one household has borne more than all the rest, no hour with the same total costs it less. The other preferences, and all four for linked calls, are only tested.
+The proofs cover any family and any record. They begin with the households as they were read from the family file, and end with the record that's handed over to be saved. They're about commands that finish, so they don't rule out a panic or running out of memory.
 
-**Proved** of the record:
+**Proved** of local time:
+- A clock change takes effect at the minute when the old clocks would have shown its time, and changes nothing earlier. The offset at any minute is that of the latest change.
+- The rating for a minute is the one for the weekday and hour that the household's clocks then show. A call costs the worst rating that it touches.
+
+**Proved** of the calls that `plan` adds to the record:
+- Nobody is invited for even a minute that they rated impossible. Every household that can come is invited, with the points that the call costs it, and nobody else is.
+- There's one call for everyone, or two that reach everyone, have a household in common, don't overlap and start within 24 hours. Each starts in the days that were searched, on the hour for at least one household.
+- Of the times that are on the hour for someone, there's one call whenever one suits everyone, and otherwise two whenever two can be linked.
+- No other allowed plan comes before the chosen one in the four preferences above, whether it has one call or two, and however many households have borne the same. So if other linked calls would have brought a pair together, they'd have parted a pair that has gone at least as long without speaking.
+- The new calls are open, and the earlier ones are unchanged.
+- It's refused only if a call is open, the first day has passed, the search would begin after 9997, a call at the very end of the search would run past a household's `through` day, or there's no plan. It's always refused then, and the record is unchanged.
+
+**Proved** of `invite`: it refuses just when no call is open, or when the family file no longer lets one of an open call's guests come.
+
+**Proved** of attendance and points:
 - A household's total counts each call that it attended once, and no other call. Being invited costs nothing.
-- Recording a call marks just the named households as having come, and charges each invited one the points that were saved with its invitation. It changes no other call, and changes a settled call only as a correction. A refusal changes nothing.
+- Recording a call marks just the named households as having come. An invited one is charged the points that were saved with its invitation. An uninvited one is charged the most that it gives any hour, and a correction that still names it keeps that charge.
+- Attendance is never recorded before the call starts. An open call can always be canceled, or recorded for known households once it has started.
+- Recording changes no other call, and changes a settled call only as a correction. Saying the same again succeeds and changes nothing. A refusal changes nothing.
 - The time at which two households last spoke is that of the latest call that both attended.
 
-**Checked on every run:** before an invitation is printed, each of its households is checked again against the family file.
+**Proved** of the files:
+- A family that's accepted has at least two households, and no two have names that match.
+- The text that's made from a record reads back as the same record.
+- Only `plan`, `record` and `cancel` write, each by at most one call of the library's `io.update`. They only print their answer after that has succeeded.
 
-**Only tested:** the whole order of preferences, against a slow model on 400 generated families; passing a plan into the record; matching names; the printed dates, times and text; and that the record survives a kill, a power cut, a failing disk and two commands at once. A search of 366 days, for 20 households with 5,000 past calls, takes about 4 seconds.
+**Checked on every run:** the family file's ranges, and that a saved record has the right form, with points that are whole numbers in range.
+
+**Only tested:**
+- Reading the clocks and hours from the family file, which names match, and passing the options and the current time to a command.
+- All printed text, including the local dates and times in an invitation.
+- That the changed record is what's handed to `io.update`, and that a damaged one is left alone.
+- That the record survives a kill, a power cut, a failing disk and two commands at once.
+
+A slow model, with its own calendar, checks what the whole command prints and saves for 400 generated families. They have zones on both sides of UTC and off the hour, ratings that vary by weekday, clocks that go forward and back, and searches of up to three days. A search of 366 days, for 20 households with 5,000 past calls, takes about 4 seconds.
