@@ -164,6 +164,23 @@ test "who came is recorded once, and can be corrected" with scenarios {
   })
 }
 
+test "a call that was canceled and planned again is charged under only one number" with scenarios {
+  with_example(() => {
+    for command in [plan_saturday, "cancel 1", plan_saturday] {
+      expect run_command(command).exit_code == 0
+    }
+
+    (first, second) = each((1, 2), (2, 1))
+    expect run_command("record {first} Sydney --correct {after_the_call}").exit_code == 0
+    expect run_command("record {second} Beirut Sydney --correct {after_the_call}") == failure(
+      1,
+      "Sydney is already recorded on call {first}, which is at the same time as call {second}",
+    )
+    expect run_command("cancel {second}").exit_code == 0
+    expect run_command("status").stdout.contains("Sydney     2 points  1 call")
+  })
+}
+
 test "an invitation keeps its guests and points when the family file changes" with scenarios {
   with_example(() => {
     expect run_command(plan_saturday).exit_code == 0
