@@ -13,6 +13,13 @@ pub data Call {
 
 // A call's number is its position here, counting from 1.
 pub type Record { pub readonly calls: List<Call> }
+  // Nothing puts a household on two calls at the same time, which would charge it twice for one.
+  // This isn't asked of a saved record, so one that already does can be read and corrected.
+  claim every method {
+    every id: Id {
+      if is_counted_once(old @calls, id) { is_counted_once(@calls, id) }
+    }
+  }
 
 pub Record is Json { is_saved = true }
 
@@ -38,6 +45,16 @@ pub fn Record.borne(self, id: Str) -> Int {
 // Each call that the household attended counts once, and no other call counts.
 spec fn total_charged(calls: [Call], id: Str) -> Int {
   calls.sum(call => if call.came is some(came) and came.has(id) { Int(came[id]) } else { 0 })
+}
+
+spec fn is_counted_once(calls: [Call], id: Str) -> Bool {
+  every later in 0..calls.size {
+    every earlier in 0..later {
+      if calls[earlier].was_attended_by(id) and calls[later].was_attended_by(id) {
+        calls[earlier].start != calls[later].start
+      }
+    }
+  }
 }
 
 // Returns the start of the latest call that both households attended.
