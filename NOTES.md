@@ -24,6 +24,7 @@
 - `plan` refuses if any call that it would consider could run past a household's `through` day.
 - A household that came is charged even if nobody else did, and one that's on both linked calls is charged for each.
 - Two households have spoken only if they were on the same call. News that's carried between linked calls doesn't count.
+- Two calls with the same start, as when one is canceled and planned again, count as one: a household can be recorded on either, but not on both.
 - Recording the same attendance again succeeds, and changes nothing.
 - Households that have borne the same are spared as a group, by the sum of their points, so the file's order doesn't matter.
 - Names match whatever their case, but accents count. The record knows a household by its name, so a renamed one starts from 0 points, and `status` lists the old name's points apart.

@@ -270,6 +270,10 @@ fn explain(refusal: records.Refusal, family: [Household], number: Int) -> Text {
     :no_such_call => "there's no call {number}"
     :not_started => "call {number} hasn't started yet"
     :already_recorded => "call {number} was recorded differently; add --correct to replace that"
+    :on_another_call(id, other) => {
+      name = reports.name_of(family, id)
+      "{name} is already recorded on call {other}, which is at the same time as call {number}"
+    }
     :unknown_household(id) => {
       names = family.map(household => household.name).join(", ")
       "there's no household called \"{id}\"; the family has {names}"

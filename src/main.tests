@@ -290,6 +290,7 @@ test "the command agrees with a slow model" with scenarios {
     "1 calls",
     "2 calls",
     "uninvited",
+    "on two calls at once",
     "after the first day",
     "off the UTC hour",
     "after the clocks go back",

@@ -288,27 +288,41 @@ fn Family.expect_command(self, command: Str, now: Int, exit_code: Int, output: S
     == @calls
 }
 
-// Returns how many came uninvited.
-fn Family.settle_at_random(edit self, edit rng: random.Rng, index: Int, now: Int) -> Int {
-  var guests = List<Home>(), uninvited = 0
+// Returns a word for each notable thing that happened.
+fn Family.settle_at_random(edit self, edit rng: random.Rng, index: Int, now: Int) -> List<Text> {
+  var guests = List<Home>(), seen = List<Text>()
   for home in @homes {
     is_invited = @calls[index].invited.has(home.id())
     if rng.chance(if is_invited { 0.75 } else { 0.1 }) {
       guests.push(home)
-      if not is_invited { uninvited += 1 }
+      if not is_invited { seen.push_unique("uninvited") }
     }
   }
 
   verb = if guests.is_empty() { "cancel" } else { "record" }
   flag = if @calls[index].came is none { "" } else { "--correct" }
+  command = "{verb} {index + 1} {guests.map(home => home.name).join(" ")} {flag}"
+  if guests.any(home => @is_elsewhere(home, index)) {
+    @expect_command(command, now, 1, "")
+    if @calls[index].came is none { @cancel(index, now) }
+    return ["on two calls at once"]
+  }
+
   output = @settle(index, guests)
-  @expect_command(
-    "{verb} {index + 1} {guests.map(home => home.name).join(" ")} {flag}",
-    now,
-    0,
-    output,
+  @expect_command(command, now, 0, output)
+  seen
+}
+
+fn Family.is_elsewhere(self, home: Home, index: Int) -> Bool {
+  others = @calls[..index] + @calls[index + 1..]
+  others.any(
+    call => call.start == @calls[index].start and call.came is some(came) and came.has(home.id())
   )
-  uninvited
+}
+
+fn Family.cancel(edit self, index: Int, now: Int) {
+  output = @settle(index, [])
+  @expect_command("cancel {index + 1}", now, 0, output)
 }
 
 // Has a family of three to five plan six times, and expects the program to print and save what the
@@ -334,16 +348,24 @@ pub fn compare_with_model(seed: Int) -> List<Text> {
     count = family.plan(from, days)
     family.expect_command(command, now, if count == 0 { 1 } else { 0 }, family.invitation())
     seen.push("{count} calls")
+
+    // Canceling the calls and asking again gives the same times, under new numbers.
+    if rng.chance(0.2) {
+      for index in family.calls.size - count..family.calls.size { family.cancel(index, now) }
+      _ = family.plan(from, days)
+      family.expect_command(command, now, if count == 0 { 1 } else { 0 }, family.invitation())
+    }
+
     for index in family.calls.size - count..family.calls.size {
       call = family.calls[index]
       seen.append(family.notable(call, from))
       now = call.start + rng.below(300)
-      if family.settle_at_random(edit rng, index, now) > 0 { seen.push("uninvited") }
+      seen.append(family.settle_at_random(edit rng, index, now))
     }
 
     if count == 0 { now += 1440 }
-    if not family.calls.is_empty() and rng.chance(0.2) {
-      _ = family.settle_at_random(edit rng, rng.below(family.calls.size), now)
+    if not family.calls.is_empty() and rng.chance(0.4) {
+      seen.append(family.settle_at_random(edit rng, rng.below(family.calls.size), now))
     }
   }
 

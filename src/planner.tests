@@ -15,7 +15,7 @@ fn family_of(ratings: [Str]) -> List<Household> {
 // Adds a past call, which these households attended for these points.
 fn Record.add_past(edit self, start: Start, came: [(Text, Points)]) {
   @add_call(start, Map.of_pairs(came))
-  _ = @settle(@calls.size, came.map(((id, _)) => id), [], at("2027-01-01 00:00"), false)
+  _ = @settle(@calls.size, came.map(((id, _)) => id), [], start, false)
 }
 
 fn having_borne(totals: [(Text, Points)]) -> Record {
@@ -70,7 +70,8 @@ test "the example family takes turns" {
     from = at("2027-01-09 00:00") + week * 7 * clocks.minutes_per_day
     some(:single(call)) = choose(family, record, from, 7) else panic("weekends suit everyone")
     times.push(clocks.time_text(call.start))
-    record.add_past(0, List.filled_by(4, index => (family[index].id(), call.charge(index))))
+    came = List.filled_by(4, index => (family[index].id(), call.charge(index)))
+    record.add_past(call.start, came)
   }
 
   // Sydney pays 2 either way, so Montreal's early morning alternates with Beirut's late evening.

@@ -23,7 +23,12 @@ pub type Record { pub readonly calls: List<Call> }
 
 pub Record is Json { is_saved = true }
 
-pub type Refusal = no_such_call | not_started | already_recorded | unknown_household(Id)
+pub type Refusal =
+  | no_such_call
+  | not_started
+  | already_recorded
+  | unknown_household(Id)
+  | on_another_call(Id, Int)
 
 pub fn Record.new() -> Record { Record { calls: [] } }
 
@@ -107,6 +112,20 @@ spec fn Call.knows(self, family: [Household], id: Id) -> Bool {
   @invited.has(id) or @was_attended_by(id) or any household in family { household.id() == id }
 }
 
+// A canceled call can be planned again for the same time, and then one call has two numbers. This
+// returns the other number, if the household is recorded under it.
+fn Record.other_number(self, number: Int, start: Start, id: Str) -> Int? {
+  claim (result is none) == every index, call in @calls {
+    index + 1 == number or call.start != start or not call.was_attended_by(id)
+  }
+
+  for index, call in @calls {
+    if index + 1 != number and call.start == start and call.was_attended_by(id) { return index + 1 }
+  }
+
+  none
+}
+
 // Records who came to a call. With nobody, that cancels it. Returns false, and changes nothing, if
 // the record already says the same.
 pub fn Record.settle(
@@ -160,11 +179,14 @@ pub fn Record.settle(
   claim if succeeds { 1 <= number <= @calls.size }
   claim if succeeds and result and not attendees.is_empty() { @calls[number - 1].start <= now }
 
-  // A call can always be canceled, or recorded for known households once it has started, if it's
-  // open or being corrected.
+  // If a call is open or being corrected, it can always be canceled. Once it has started, it can be
+  // recorded for any known households that aren't on another call at the same time.
   claim every index, was in old @calls {
     if index == number - 1 and (was.is_open() or is_correction) {
-      if attendees.all(id => was.start <= now and was.knows(family, id)) { succeeds }
+      if attendees.all(id => was.start <= now and was.knows(family, id))
+          and attendees.all(id => (old self).other_number(number, was.start, id) is none) {
+        succeeds
+      }
     }
   }
 
@@ -179,7 +201,7 @@ pub fn Record.settle(
   }
 
   if not (1 <= number <= @calls.size) { fail Refusal.no_such_call }
-  edit call = @calls[number - 1]
+  call = @calls[number - 1]
   var came = Map<Id, Points>()
   for id in attendees {
     came[id] = call.price(family, id) else fail Refusal.unknown_household(id)
@@ -192,6 +214,12 @@ pub fn Record.settle(
   }
 
   if not attendees.is_empty() and now < call.start { fail Refusal.not_started }
-  call.came = came
+  for id in attendees {
+    if @other_number(number, call.start, id) is some(other) {
+      fail Refusal.on_another_call(id, other)
+    }
+  }
+
+  @calls[number - 1].came = came
   true
 }

@@ -41,6 +41,14 @@ test "a correction has to be asked for, and replaces the old charges" {
   expect record.last_spoke("beirut", "sydney") is none
 }
 
+test "a record that has charged one call twice can be corrected" {
+  points: Map<Id, Points> = Map.of_pairs([("sydney", 3)])
+  var record = Record { calls: List.filled(2, Call { start: 100, invited: points, came: points }) }
+  expect not record.attend(2, ["sydney"])
+  expect record.attend(2, [], is_correction: true)
+  expect record.totals() == [0, 0, 0, 3]
+}
+
 test "a call can be canceled before it starts, but not attended" {
   var record = two_open_calls()
   expect record.settle(1, ["beirut"], example_family(), 99, false) fails :not_started
