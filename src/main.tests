@@ -199,6 +199,16 @@ test "a call costs what its invitation said, though a rating has changed" with s
   })
 }
 
+test "a household that joined after planning pays what it gives the call's hour" with scenarios {
+  with_example(() => {
+    expect run_command(plan_saturday).exit_code == 0
+    newcomer = "household Paris\nclock UTC+01:00\nhours daily 06-09 3\nhours daily 09-22 0"
+    write_file("family.txt", example_file() + newcomer)
+    expect run_command("record 1 Paris {after_the_call}").stdout
+      .contains("Paris      came uninvited  0 points")
+  })
+}
+
 test "without --now, the time is the machine's" with scenarios {
   with_example(() => {
     // The simulated clock starts on Monday 1 March 2027.
