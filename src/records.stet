@@ -161,7 +161,8 @@ pub fn Record.settle(
     }
   }
 
-  // One that came uninvited pays the most that it gives any hour, and a correction keeps to that.
+  // One that came uninvited pays what the call costs it, or the most that it gives any hour if this
+  // one is impossible. A correction keeps to that.
   claim if succeeds {
     every id in attendees {
       spec was = (old @calls)[number - 1]
@@ -170,8 +171,21 @@ pub fn Record.settle(
         or if was.was_attended_by(id) {
           charge == was.charge(id)
         } else {
-          any household in family { household.id() == id and charge == household.worst_rating() }
+          any household in family {
+            household.id() == id
+              and charge == (household.cost(was.start) else household.worst_rating())
+          }
         }
+    }
+  }
+
+  // Nobody is newly charged for a call that it finds easy, unless its invitation said so.
+  claim if succeeds and households.have_distinct_ids(family) {
+    every household in family {
+      spec (was, id) = ((old @calls)[number - 1], household.id())
+      if every minute in was.start..was.start + 60 { household.rating_at(minute) == 0 } {
+        was.invited.has(id) or @calls[number - 1].charge(id) <= was.charge(id)
+      }
     }
   }
 
