@@ -3,7 +3,7 @@
 ## Open questions about the spec
 - **What makes times "otherwise equal"?** We take it to mean that they bring the same households together, or pairs that have waited equally long, and cost the family the same total of points. So the record of points only breaks ties. If one hour is always the cheapest, the same household keeps taking it, however much it has borne. Over a year of weekly calls, the example's Sydney bears 77 points, Montreal 18, Beirut 16 and São Paulo none. Coarse ratings, such as 0 to 3, make ties common. Should a household that's far ahead be spared even when that costs the family more?
 - **What links two calls?** We take it that at least one household is on both, to carry the news, and that the second starts within 24 hours of the first.
-- **What does it cost to come uninvited?** That hour was impossible, so it has no points of its own. We charge the most that the household gives any hour.
+- **What does it cost to come in an impossible hour?** That hour has no points of its own, so we charge the most that the household gives any hour. An uninvited household that has since joined, or freed the hour, pays the hour's own rating.
 
 ## Rules that must always hold
 1. Nobody is invited to a call if any minute of it falls in an hour that they marked impossible, by their own clock on that day.

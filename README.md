@@ -89,7 +89,7 @@ The proofs cover any family and any record. They begin with the households as th
 
 **Proved** of attendance and points:
 - A household's total counts each call that it attended once, and no other call. Being invited costs nothing.
-- Recording a call marks just the named households as having come. An invited one is charged the points that were saved with its invitation. An uninvited one is charged the most that it gives any hour, and a correction that still names it keeps that charge.
+- Recording a call marks just the named households as having come. An invited one is charged the points that were saved with its invitation. An uninvited one is charged what the call costs it by the family file, or the most that it gives any hour if that time is impossible. A correction that still names it keeps that charge.
 - A household is never added to a call if it's recorded on another that starts at the same time. So a call that's canceled and planned again isn't charged under both numbers.
 - Attendance is never recorded before the call starts. An open call can always be canceled. Once it has started, it can be recorded for any known households that aren't on another call at that time.
 - Recording changes no other call, and changes a settled call only as a correction. Saying the same again succeeds and changes nothing. A refusal changes nothing.

@@ -300,6 +300,7 @@ test "the command agrees with a slow model" with scenarios {
     "1 calls",
     "2 calls",
     "uninvited",
+    "uninvited, at a possible hour",
     "on two calls at once",
     "after the first day",
     "off the UTC hour",
@@ -307,7 +308,7 @@ test "the command agrees with a slow model" with scenarios {
     "at a clock change",
   ]
 
-  for kind in kinds { expect seen.count(each => each == kind) >= 100 }
+  expect kinds.filter(kind => seen.count(each => each == kind) < 100) == []
 }
 
 // `stet test --for` keeps trying new families here.

@@ -212,7 +212,9 @@ fn Family.settle(edit self, index: Int, guests: [Home]) -> Text {
   var came = Map<Text, Int>(), text = "Call {index + 1}, at {utc(call.start)}, is recorded.\n"
   for home in guests {
     worst = home.ratings.map(rating => rating else 0).max() else 0
-    came[home.id()] = call.invited.get(home.id()) else worst
+    charged = if call.came is some(was) { was.get(home.id()) } else { none }
+    came[home.id()] =
+      call.invited.get(home.id()) else charged else home.points(call.start) else worst
     how = if call.invited.has(home.id()) { "came" } else { "came uninvited" }
     text += "{home.name} {how} {in_points(came[home.id()])}\n"
   }
@@ -258,26 +260,35 @@ fn random_rating(edit rng: random.Rng) -> Int? {
 }
 
 // Most of a household's days are alike, which gives the ties that the preferences have to break.
-fn random_home(edit rng: random.Rng, name: Str, first_day: Int) -> Home {
-  var ratings = List<Int?>(), shifts = List<Shift>(), at = first_day
+fn random_ratings(edit rng: random.Rng) -> List<Int?> {
+  var ratings = List<Int?>()
   for part in 0..56 {
     ratings.push(
       if part < 8 or rng.chance(0.1) { random_rating(edit rng) } else { ratings[part % 8] }
     )
   }
 
+  ratings
+}
+
+fn random_home(edit rng: random.Rng, name: Str, first_day: Int) -> Home {
+  var shifts = List<Shift>(), at = first_day
   for _ in 0..rng.below(4) {
     at += 180 + 30 * rng.below(200)
     shifts.push(Shift { at, by: pick(edit rng, [-60, -60, -30, 30, 60, 60]) })
   }
 
   first_offset = pick(edit rng, [-720, -480, -300, -210, -180, 0, 120, 345, 600, 660, 840])
-  Home { name, first_offset, shifts, ratings }
+  Home { name, first_offset, shifts, ratings: random_ratings(edit rng) }
 }
 
 // The model doesn't line up its columns, or leave blank lines.
 fn words_by_line(text: Str) -> List<Text> {
   text.lines().filter(line => not line.is_blank()).map(line => line.words().list().join(" "))
+}
+
+fn Family.write_file(self) {
+  write_file("family.txt", @homes.map(home => home.text()).join(""))
 }
 
 fn Family.expect_command(self, command: Str, now: Int, exit_code: Int, output: Str) {
@@ -293,9 +304,12 @@ fn Family.settle_at_random(edit self, edit rng: random.Rng, index: Int, now: Int
   var guests = List<Home>(), seen = List<Text>()
   for home in @homes {
     is_invited = @calls[index].invited.has(home.id())
-    if rng.chance(if is_invited { 0.75 } else { 0.1 }) {
+    if rng.chance(if is_invited { 0.75 } else { 0.3 }) {
       guests.push(home)
-      if not is_invited { seen.push_unique("uninvited") }
+      if not is_invited {
+        is_possible = home.points(@calls[index].start) is not none
+        seen.push_unique(if is_possible { "uninvited, at a possible hour" } else { "uninvited" })
+      }
     }
   }
 
@@ -334,7 +348,7 @@ pub fn compare_with_model(seed: Int) -> List<Text> {
     family.homes.push(random_home(edit rng, name, now.round_up(1440)))
   }
 
-  write_file("family.txt", family.homes.map(home => home.text()).join(""))
+  family.write_file()
   write_file("calls.json", `{"calls":[]}`)
   for _ in 0..6 {
     days = pick(edit rng, [1, 1, 2, 3])
@@ -350,12 +364,18 @@ pub fn compare_with_model(seed: Int) -> List<Text> {
     seen.push("{count} calls")
 
     // Canceling the calls and asking again gives the same times, under new numbers.
-    if rng.chance(0.2) {
+    if rng.chance(0.35) {
       for index in family.calls.size - count..family.calls.size { family.cancel(index, now) }
       _ = family.plan(from, days)
       family.expect_command(command, now, if count == 0 { 1 } else { 0 }, family.invitation())
     }
 
+    // Some households rate their hours afresh before the calls take place.
+    for edit home in family.homes {
+      if rng.chance(0.25) { home.ratings = random_ratings(edit rng) }
+    }
+
+    family.write_file()
     for index in family.calls.size - count..family.calls.size {
       call = family.calls[index]
       seen.append(family.notable(call, from))

@@ -90,15 +90,17 @@ pub fn Record.add_call(edit self, start: Start, take invited: Map<Id, Points>) {
   @calls.push(Call { start, invited })
 }
 
-// Returns what attending costs a household, or none if there's no such household. One that wasn't
-// invited came in an hour that it marked impossible, which is at least as bad as any other.
+// Returns what attending costs a household, or none if there's no such household.
 fn Call.price(self, family: [Household], id: Str) -> Points? {
   if @invited.get(id) is some(promised) { return promised }
 
   // The family file may have changed since it was charged.
   if @was_attended_by(id) { return @charge(id) }
   household = try family.first_where(each => each.id() == id)
-  household.worst_rating()
+
+  // It may have joined, or freed the hour, since the call was planned. If not, it came in an hour
+  // that it marked impossible, which is at least as bad as any other.
+  household.cost(@start) else household.worst_rating()
 }
 
 // The call is settled, and these households came to it, and no others.
@@ -217,7 +219,9 @@ pub fn Record.settle(
   if not (1 <= number <= @calls.size) { fail Refusal.no_such_call }
   call = @calls[number - 1]
   var came = Map<Id, Points>()
-  for id in attendees {
+  for at, id in attendees {
+    invariant every each: Id { came.has(each) == attendees[..at].has(each) }
+
     came[id] = call.price(family, id) else fail Refusal.unknown_household(id)
   }
 
@@ -228,7 +232,9 @@ pub fn Record.settle(
   }
 
   if not attendees.is_empty() and now < call.start { fail Refusal.not_started }
-  for id in attendees {
+  for at, id in attendees {
+    invariant every each in attendees[..at] { @other_number(number, call.start, each) is none }
+
     if @other_number(number, call.start, id) is some(other) {
       fail Refusal.on_another_call(id, other)
     }

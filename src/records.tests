@@ -57,10 +57,12 @@ test "a call can be canceled before it starts, but not attended" {
   expect record.totals() == [2, 0, 0, 0] and not record.calls.any(call => call.is_open())
 }
 
-test "coming uninvited costs the household's worst rating" {
+test "coming uninvited costs the hour's rating, or the household's worst if it's impossible" {
   var record = two_open_calls()
   expect record.attend(1, ["são paulo", "montreal"])
   expect record.totals() == [0, 0, 2, 0]
+  expect record.attend(2, ["montreal"])
+  expect record.totals() == [0, 3, 2, 0]
 }
 
 test "an uninvited household's charge stands, whatever becomes of the family file" {
