@@ -109,6 +109,45 @@ test "no call is planned past the end of a clock table" with scenarios {
   })
 }
 
+test "hours doesn't guess at local times past the end of a clock table" with scenarios {
+  with_example(() => {
+    expect run_command("hours 2028-07-01")
+      == failure(1, "Beirut's table of clock changes has to reach Sunday 2 July 2028")
+    expect run_command("hours 2028-03-11").exit_code == 0
+  })
+}
+
+test "an invitation isn't repeated once a guest's clock table ends before it" with scenarios {
+  with_example(() => {
+    expect run_command(plan_saturday).exit_code == 0
+    write_file("family.txt", example_file().replace("through 2028-04-01", "through 2027-01-08"))
+    expect run_command("invite")
+      == failure(1, "Sydney's table of clock changes has to reach Saturday 9 January 2027")
+    write_file("family.txt", example_file().replace("through 2028-04-01", "through 2027-01-09"))
+    expect run_command("invite").stdout == first_invitation
+  })
+}
+
+test "a search can't pass a table's end, though the clocks then go back over it" with scenarios {
+  with_example(() => {
+    write_file(
+      "family.txt",
+      """
+        household A
+        clock UTC+01:00
+        change 2027-01-10 00:30 UTC-01:00
+        through 2027-01-09
+        hours sat 22-01 0
+        household B
+        clock UTC+00:00
+        hours sat 23-24 0
+        """,
+    )
+    expect run_command("{plan_saturday} --days 1")
+      == failure(1, "A's table of clock changes has to reach Sunday 10 January 2027")
+  })
+}
+
 test "a damaged record is reported, and left alone" with scenarios {
   with_example(() => {
     damaged = each(
