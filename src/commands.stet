@@ -141,6 +141,11 @@ pub fn plan(
     }
   }
 
+  // Nor is anybody invited for a time that their clock table doesn't cover.
+  claim if succeeds {
+    every call in record.calls[before.size..] { reports.guests_know_times(call, family) }
+  }
+
   // Nobody is left out.
   claim if succeeds { reach_everyone(record.calls[before.size..], family) }
 

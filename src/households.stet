@@ -35,6 +35,14 @@ pub spec fn have_distinct_ids(family: [Household]) -> Bool {
   }
 }
 
+// The household's clocks never pass its table's last day in this time, so it can be told the time.
+pub spec fn Household.knows_times(self, from: Int, until: Int) -> Bool {
+  @known_through is none
+    or (@known_through is some(day) and every minute in from..until {
+      minute + @clock.offset_at(minute) < (day.day_number() + 1) * 24 * 60
+    })
+}
+
 // Returns false if the household's table runs out too early to tell its time at this minute.
 pub fn Household.knows_time_at(self, minute: Minute) -> Bool {
   claim if @known_through is some(day) {

@@ -11,6 +11,8 @@ fn points_text(points: Points?) -> Text {
 
 // Shows each hour of a UTC day in every household's local time, with what a call would cost it.
 pub fn hours(family: [Household], day_start: Instant) -> Text {
+  proved require every household in family { household.knows_times(day_start, day_start + 24 * 60) }
+
   var rows: List<List<Text>> = [["UTC"]]
   for household in family { rows[0].push(household.name) }
   for hour in 0..24 {
@@ -35,7 +37,15 @@ pub fn name_of(family: [Household], id: Str) -> Text {
   household.name
 }
 
+pub spec fn guests_know_times(call: Call, family: [Household]) -> Bool {
+  every household in family {
+    if call.invited.has(household.id()) { household.knows_times(call.start, call.start + 60) }
+  }
+}
+
 pub fn invitation(family: [Household], number: Int, call: Call) -> Text {
+  proved require guests_know_times(call, family)
+
   var rows = List<List<Text>>()
   for household in family {
     points = call.invited.get(household.id()) else continue
