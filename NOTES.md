@@ -7,7 +7,7 @@
 
 ## Rules that must always hold
 1. Nobody is invited to a call if any minute of it falls in an hour that they marked impossible, by their own clock on that day.
-2. An invitation gives the day and time that the household's own clocks will show.
+2. An invitation gives the day and time that the household's own clocks will show. No command gives a household's local time past its `through` day.
 3. Nobody is left out. There's one call whenever an hour suits everyone, and otherwise two linked calls that reach everyone between them.
 4. Points are whole numbers. Nobody is charged twice for a call, or for a call that they didn't attend.
 5. Among otherwise equal times, the household that has borne the most is spared.
@@ -20,8 +20,8 @@
 - If `--from` names today, the search begins now, and still lasts `--days` times 24 hours.
 - A call's points are fixed when it's planned. Changing a rating later doesn't change them. A household that came uninvited has its points fixed when it's first recorded, and a correction that still names it keeps them.
 - If the family file has changed so that an invited household can't come, `invite` refuses, and the call has to be canceled and planned again. It can still be recorded if it went ahead.
-- `invite` doesn't add a household that joined after the call was planned, and doesn't look at `through` days again.
-- `plan` refuses if any call that it would consider could run past a household's `through` day.
+- `invite` doesn't add a household that joined after the call was planned.
+- `record` ignores `through` days, and prices an uninvited guest by its clock table as it stands.
 - A household that came is charged even if nobody else did, and one that's on both linked calls is charged for each.
 - Two households have spoken only if they were on the same call. News that's carried between linked calls doesn't count.
 - Two calls with the same start, as when one is canceled and planned again, count as one: a household can be recorded on either, but not on both.

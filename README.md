@@ -83,9 +83,11 @@ The proofs cover any family and any record. They begin with the households as th
 - Of the times that are on the hour for someone, there's one call whenever one suits everyone, and otherwise two whenever two can be linked.
 - No other allowed plan comes before the chosen one in the four preferences above, whether it has one call or two, and however many households have borne the same. So if other linked calls would have brought a pair together, they'd have parted a pair that has gone at least as long without speaking.
 - The new calls are open, and the earlier ones are unchanged.
-- It's refused only if a call is open, the first day has passed, the search would begin after 9997, a call at the very end of the search would run past a household's `through` day, or there's no plan. It's always refused then, and the record is unchanged.
+- It's refused only if a call is open, the first day has passed, the search would begin after 9997, a call at some minute of the search would run past a household's `through` day, or there's no plan. It's always refused then, and the record is unchanged.
 
-**Proved** of `invite`: it refuses just when no call is open, or when the family file no longer lets one of an open call's guests come.
+**Proved** of `invite`: it refuses just when no call is open, or when the family file no longer lets one of an open call's guests come, or the call runs past a guest's `through` day.
+
+**Proved** of `hours`: it refuses just when some of the day is past a household's `through` day.
 
 **Proved** of attendance and points:
 - A household's total counts each call that it attended once, and no other call. Being invited costs nothing.

@@ -89,12 +89,25 @@ fn search_start(first_day: Instant?, now: Instant) -> Instant {
   Instant.of(now + clocks.minutes_per_day) else fail Refused { message: "it's too late in 9997" }
 }
 
-// A table that has run out would put an invitation an hour off, perhaps in an impossible hour.
-fn check_clock_tables(family: [Household], last_minute: Minute) {
-  if family.first_where(each => not each.knows_time_at(last_minute)) is some(household) {
-    until = clocks.date_text(household.clock.wall_time(last_minute))
-    fail Refused { message: "{household.name}'s table of clock changes has to reach {until}" }
+// A table that has run out would put a local time an hour off, perhaps in an impossible hour.
+fn check_clock_table(household: Household, from: Minute, until: Minute) {
+  claim succeeds == household.knows_times(from, until)
+
+  if household.last_unknown_minute(from, until) is some(minute) {
+    day = clocks.date_text(household.clock.wall_time(minute))
+    fail Refused { message: "{household.name}'s table of clock changes has to reach {day}" }
   }
+}
+
+// Returns what each hour of a UTC day would cost each household.
+pub fn hours(family: [Household], day_start: Instant) -> Text {
+  claim succeeds == every each in family { each.knows_times(day_start, day_start + 24 * 60) }
+
+  for household in family {
+    check_clock_table(household, day_start, day_start + clocks.minutes_per_day)
+  }
+
+  reports.hours(family, day_start)
 }
 
 pub fn plan(
@@ -157,7 +170,7 @@ pub fn plan(
   claim succeeds
     == (before.all(call => call.came is not none)
       and search_start(first_day, now) returns start
-      and family.all(each => each.knows_time_at(start + days * 24 * 60 + 58))
+      and (every each in family { each.knows_times(start, start + days * 24 * 60 + 59) })
       and planner.choose(family, old record, start, days) is not none)
   claim if fails { identical(record, old record) }
 
@@ -170,7 +183,10 @@ pub fn plan(
 
   from = search_start(first_day, now)
   last_start = from + days * clocks.minutes_per_day - 1
-  check_clock_tables(family, last_start + households.call_minutes - 1)
+  for household in family {
+    check_clock_table(household, from, last_start + households.call_minutes)
+  }
+
   chosen = planner.choose(family, record, from, days) else {
     period = "{days.with_noun("day", "days")} from {clocks.utc_text(from)}"
     fail Refused { message: "no call can reach everyone in the {period}; see `turns hours DATE`" }
@@ -190,10 +206,17 @@ spec fn can_all_come(call: Call, family: [Household]) -> Bool {
 }
 
 // The family file may have changed since a call was planned, so this looks again at whether each
-// household can come.
+// guest can be told the time, and can come.
 fn check_guests(family: [Household], number: Int, call: Call) {
-  claim if succeeds { can_all_come(call, family) }
-  claim if households.have_distinct_ids(family) and can_all_come(call, family) { succeeds }
+  spec is_fine = reports.guests_know_times(call, family) and can_all_come(call, family)
+  claim if succeeds { is_fine }
+  claim if households.have_distinct_ids(family) and is_fine { succeeds }
+
+  for household in family {
+    if call.invited.has(household.id()) {
+      check_clock_table(household, call.start, call.start + households.call_minutes)
+    }
+  }
 
   for id, _ in call.invited {
     household = family.first_where(each => each.id() == id)
@@ -209,10 +232,13 @@ fn check_guests(family: [Household], number: Int, call: Call) {
 pub fn invite(record: Record, family: [Household]) -> Text {
   proved require households.have_distinct_ids(family)
 
-  // Whatever the record holds, nobody is sent an invitation for an hour that's now impossible.
+  // Whatever the record holds, nobody is sent an invitation for an hour that's now impossible, or
+  // that their clock table no longer covers.
   claim succeeds
     == (record.calls.any(call => call.came is none) and every call in record.calls {
-      if call.came is none { can_all_come(call, family) }
+      if call.came is none {
+        can_all_come(call, family) and reports.guests_know_times(call, family)
+      }
     })
 
   var invitations = List<Text>()

@@ -35,24 +35,26 @@ pub spec fn have_distinct_ids(family: [Household]) -> Bool {
   }
 }
 
-// The household's clocks never pass its table's last day in this time, so it can be told the time.
-pub spec fn Household.knows_times(self, from: Int, until: Int) -> Bool {
-  @known_through is none
-    or (@known_through is some(day) and every minute in from..until {
-      minute + @clock.offset_at(minute) < (day.day_number() + 1) * 24 * 60
-    })
+// In these minutes, the household's clocks never pass the last day that its table covers.
+pub spec fn Household.knows_times(self, from: Minute, until: Minute) -> Bool {
+  last_day = @known_through else return true
+  every minute in from..until {
+    minute + @clock.offset_at(minute) < (last_day.day_number() + 1) * 24 * 60
+  }
 }
 
-// Returns false if the household's table runs out too early to tell its time at this minute.
-pub fn Household.knows_time_at(self, minute: Minute) -> Bool {
-  claim if @known_through is some(day) {
-    result == (minute + @clock.offset_at(minute) < (day.day_number() + 1) * 24 * 60)
-  } else {
-    result
+// Returns the last of these minutes that's past the end of the household's table, if any is. Clocks
+// can go back over midnight, so that one minute is covered doesn't mean that the earlier ones are.
+pub fn Household.last_unknown_minute(self, from: Minute, until: Minute) -> Minute? {
+  claim (result is none) == @knows_times(from, until)
+
+  last_day = @known_through else return none
+  for minute in reverse from..until {
+    day = @clock.wall_time(minute).floor_div(clocks.minutes_per_day)
+    if day > last_day.day_number() { return minute }
   }
 
-  last_day = @known_through else return true
-  @clock.wall_time(minute).floor_div(clocks.minutes_per_day) <= last_day.day_number()
+  none
 }
 
 fn hour_of_week(wall: WallTime) -> Int {

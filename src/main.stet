@@ -146,7 +146,7 @@ fn run(options: Options) -> Text {
       commands.settle(edit record, family, now, call, [], how.correct)
     })
     :status => reports.status(family, read_record(path))
-    :hours(date) => reports.hours(family, start_of(date))
+    :hours(date) => commands.hours(family, start_of(date))
   }
 }
 
