@@ -80,6 +80,13 @@ test "a call isn't planned for a minute that has already begun" with scenarios {
   })
 }
 
+test "a day hasn't passed until its last minute is over" with scenarios {
+  with_example(() => {
+    expect run_command("plan --from 2027-01-08 --now 2027-01-08T23:59:30Z").stdout
+      == first_invitation
+  })
+}
+
 test "an invitation isn't repeated once its hour has become impossible" with scenarios {
   with_example(() => {
     expect run_command(plan_saturday).exit_code == 0
