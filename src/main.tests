@@ -87,6 +87,23 @@ test "a day hasn't passed until its last minute is over" with scenarios {
   })
 }
 
+test "a search begins when it should, to the microsecond" with scenarios {
+  with_example(() => {
+    any_hour = "clock UTC+00:00\nhours daily 00-24 0\n"
+    write_file("family.txt", "household A\n{any_hour}household B\n{any_hour}")
+    midnight = time.parse("2027-01-09T00:00:00Z") else panic("it's a time")
+    now = midnight + each(0h, 12h, 24h) + each(-60s, -30s, -1us, 0s, 1us, 1ms, 30s, 60s)
+    has_day = each(false, true)
+    result = run_command("plan --now {now} {if has_day { "--from 2027-01-09" } else { "" }}")
+    if has_day and now >= midnight + 24h {
+      expect result == failure(1, "Saturday 9 January 2027 has already passed")
+    } else {
+      earliest = if has_day { max(now, midnight) } else { now + 24h }
+      expect result.stdout.contains(clocks.utc_text(earliest.round_up(1h).seconds() / 60))
+    }
+  })
+}
+
 test "an invitation isn't repeated once its hour has become impossible" with scenarios {
   with_example(() => {
     expect run_command(plan_saturday).exit_code == 0
