@@ -79,7 +79,7 @@ The proofs cover any family and any record. They begin with the households as th
 
 **Proved** of the calls that `plan` adds to the record:
 - Nobody is invited for even a minute that they rated impossible. Every household that can come is invited, with the points that the call costs it, and nobody else is.
-- There's one call for everyone, or two that reach everyone, have a household in common, don't overlap and start within 24 hours. Each starts in the days that were searched, on the hour for at least one household.
+- There's one call for everyone, or two that reach everyone, have a household in common, don't overlap and start within 24 hours. Each starts in the days that were searched, never in the past, and on the hour for at least one household.
 - Of the times that are on the hour for someone, there's one call whenever one suits everyone, and otherwise two whenever two can be linked.
 - No other allowed plan comes before the chosen one in the four preferences above, whether it has one call or two, and however many households have borne the same. So if other linked calls would have brought a pair together, they'd have parted a pair that has gone at least as long without speaking.
 - The new calls are open, and the earlier ones are unchanged.

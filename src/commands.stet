@@ -65,28 +65,37 @@ fn add_calls(edit record: Record, family: [Household], chosen: planner.Plan) {
   for call in chosen.calls() { record.add_call(call.start, guest_list(family, call)) }
 }
 
-// Without a first day, the search starts a day from now, so that everyone has some notice.
-fn search_start(first_day: Instant?, now: Instant) -> Instant {
-  claim fails
-    == if first_day is some(midnight) {
-      midnight + 24 * 60 <= now
-    } else {
-      Instant.of(now + 24 * 60) is none
-    }
+const micros_per_minute = 60_000_000
 
-  claim if succeeds {
-    result == if first_day is some(midnight) { max(midnight, now) } else { now + 24 * 60 }
+// Without a first day, the search starts a day from now, so that everyone has some notice.
+fn search_start(first_day: Instant?, now: Moment) -> Instant {
+  spec earliest = if first_day is some(midnight) {
+    max(midnight * 60_000_000, now.micros())
+  } else {
+    now.micros() + 24 * 60 * 60_000_000
   }
 
-  if first_day is some(midnight) {
-    if midnight + clocks.minutes_per_day <= now {
+  // It's the first minute that begins no sooner than that.
+  claim if succeeds { (result - 1) * 60_000_000 < earliest <= result * 60_000_000 }
+
+  // It's refused just when the whole day is over, or that minute is out of range.
+  claim fails
+    == ((first_day is some(midnight) and (midnight + 24 * 60) * 60_000_000 <= now.micros())
+      or Instant.of(earliest.ceil_div(60_000_000)) is none)
+
+  // A minute that has begun is in the past.
+  next_minute = now.micros().ceil_div(micros_per_minute)
+  start = if first_day is some(midnight) {
+    if (midnight + clocks.minutes_per_day) * micros_per_minute <= now.micros() {
       fail Refused { message: "{clocks.date_text(midnight)} has already passed" }
     }
 
-    return max(midnight, now)
+    max(midnight, next_minute)
+  } else {
+    next_minute + clocks.minutes_per_day
   }
 
-  Instant.of(now + clocks.minutes_per_day) else fail Refused { message: "it's too late in 9997" }
+  Instant.of(start) else fail Refused { message: "it's too late in 9997" }
 }
 
 // A table that has run out would put a local time an hour off, perhaps in an impossible hour.
@@ -113,7 +122,7 @@ pub fn hours(family: [Household], day_start: Instant) -> Text {
 pub fn plan(
   edit record: Record,
   family: [Household],
-  now: Instant,
+  now: Moment,
   first_day: Instant?,
   days: Days,
 ) -> Text {
@@ -141,7 +150,7 @@ pub fn plan(
 
   // Nobody is invited to a call in the past, or for even a minute of an impossible hour.
   claim if succeeds {
-    every call in record.calls[before.size..] { now <= call.start }
+    every call in record.calls[before.size..] { now.micros() <= call.start * 60_000_000 }
   }
 
   claim if succeeds {

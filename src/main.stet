@@ -113,8 +113,8 @@ fn current_moment(options: Options) -> Moment {
   time.parse(text) else fail Failure.bad_input("--now needs a time like 2027-01-09T21:00:00Z")
 }
 
-fn instant(minutes: Int) -> Instant {
-  Instant.of(minutes) else fail Failure.bad_input(year_out_of_range)
+fn minute_of(moment: Moment) -> Instant {
+  Instant.of(moment.ms().floor_div(60_000)) else fail Failure.bad_input(year_out_of_range)
 }
 
 // Returns what to print.
@@ -127,15 +127,12 @@ fn run(options: Options) -> Text {
   family = read_family(options)
   path = record_path(options)
   moment = current_moment(options)
-  now = instant(moment.ms().floor_div(60_000))
+  now = minute_of(moment)
   match options.command {
     :plan(search) => {
       first_day: Instant? = if search.from is some(date) { start_of(date) } else { none }
-
-      // A minute that has begun is in the past.
-      next_minute = instant(moment.ms().ceil_div(60_000))
       change_record(path, (edit record) => {
-        commands.plan(edit record, family, next_minute, first_day, search.days)
+        commands.plan(edit record, family, moment, first_day, search.days)
       })
     }
     :invite => commands.invite(read_record(path), family)
