@@ -110,4 +110,4 @@ The proofs cover any family and any record. They begin with the households as th
 - That the changed record is what's handed to `io.update`, and that a damaged one is left alone.
 - That the record survives a kill, a power cut, a failing disk and two commands at once.
 
-A slow model, with its own calendar, checks what the whole command prints and saves for 400 generated families. They have zones on both sides of UTC and off the hour, ratings that vary by weekday, clocks that go forward and back, and searches of up to three days. A search of 366 days, for 20 households with 5,000 past calls, takes about 4 seconds.
+A slow model, with its own calendar, checks what the whole command prints and saves for 400 generated families. They have zones on both sides of UTC and off the hour, ratings that vary by weekday, clocks that go forward and back, and searches of up to three days. They cancel calls and plan them again, and change their ratings between planning and recording. A search of 366 days, for 20 households with 5,000 past calls, takes about 4 seconds.

@@ -31,6 +31,33 @@ test "ranges may pass midnight and the end of the week, and unrated hours are im
   expect possible_hours("hours daily 00-24 impossible") == []
 }
 
+test "every range of days and hours rates just the hours that it names" {
+  days = ["mon", "tue", "wed", "thu", "fri", "sat", "sun"]
+  (first_day, last_day) = (each(0..7), each(0..7))
+  for from in 0..24 {
+    for until in 0..=24 {
+      if from == until { continue }
+
+      // Go through the days, and on each follow the clock from one hour until it shows the other.
+      var expected: [Points?; hours_per_week] = [none; hours_per_week], day = first_day
+      loop {
+        var hour = day * 24 + from
+        loop {
+          expected[hour] = 5
+          hour = (hour + 1) % hours_per_week
+          if hour % 24 == until % 24 { break }
+        }
+
+        if day == last_day { break }
+        day = (day + 1) % 7
+      }
+
+      line = "hours {days[first_day]}-{days[last_day]} {from.zero_pad(2)}-{until.zero_pad(2)} 5"
+      expect parse_with(line)[1].ratings == expected
+    }
+  }
+}
+
 test "a later line can't undo an impossible hour" {
   expect parse_with("hours daily 23-07 impossible\nhours tue 06-08 1") fails Mistake {
     line: 7,

@@ -253,6 +253,21 @@ fn Family.status(self) -> Text {
   text + "No call is open."
 }
 
+fn Family.hours(self, midnight: Int) -> Text {
+  var text = "Local times and points on {long_date(midnight)} (UTC). A dash means impossible.\n"
+  text += "UTC {@homes.map(home => home.name).join(" ")}"
+  for start in midnight..midnight + 1440 by 60 {
+    text += "\n{face(start)}"
+    for home in @homes {
+      wall = start + home.offset(start)
+      points = if home.points(start) is some(amount) { "{amount}" } else { "-" }
+      text += " {weekdays[wall / 1440 % 7][..3]} {face(wall)} {points}"
+    }
+  }
+
+  text
+}
+
 fn pick(edit rng: random.Rng, choices: [Int]) -> Int { choices[rng.below(choices.size)] }
 
 fn random_rating(edit rng: random.Rng) -> Int? {
@@ -350,6 +365,8 @@ pub fn compare_with_model(seed: Int) -> List<Text> {
 
   family.write_file()
   write_file("calls.json", `{"calls":[]}`)
+  shown_day = now.round_up(1440) + rng.below(3) * 1440
+  family.expect_command("hours {short_date(shown_day)}", now, 0, family.hours(shown_day))
   for _ in 0..6 {
     days = pick(edit rng, [1, 1, 2, 3])
     var command = "plan --days {days}", from = now + 1440
