@@ -293,6 +293,12 @@ pub fn settle(
       and record.calls[number - 1].came_just(names.map(name => households.id_of(name)))
   }
 
+  // No call is added, and no other call changes.
+  claim record.calls.size == (old record).calls.size
+  claim every index, was in (old record).calls {
+    if index != number - 1 { identical(record.calls[index], was) }
+  }
+
   attendees = names.map(name => households.id_of(name))
   is_new = record.settle(number, attendees, family, now, is_correction) catch refusal {
     fail Refused { message: explain(refusal, family, number) }
