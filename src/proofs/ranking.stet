@@ -88,6 +88,8 @@ proof fn lesser_score_is_better(
 
   ours = silences_left(these, waiting)
   theirs = silences_left(those, waiting)
+
+  // Both lists are in order, so comparing them item by item compares the longest silences first.
   prove ascends(ours) and ascends(theirs)
   only_one_ends_longer_silences(ours, theirs)
   if a.0 < b.0 {
@@ -96,6 +98,7 @@ proof fn lesser_score_is_better(
     // The same argument, the other way around.
     lesser_urgencies_end_longer_silences(b.0, a.0, theirs, ours)
   } else {
+    // The same silences are left, so the burden decides.
     prove ours == theirs
   }
 }
