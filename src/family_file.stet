@@ -2,6 +2,7 @@
 // describes the format.
 import time
 import unicode
+import ./calendars { Calendar, Dates, Mark }
 import ./clocks { ClockTable, Offset, WallTime }
 import ./households { Household, Points, hours_per_week }
 
@@ -18,6 +19,7 @@ type Draft {
   known_through: time.Date? = none,
   // By hour of the week. An hour that's rated as impossible is here, and has no points.
   ratings: Map<Int, Points?> = Map(),
+  calendar: Calendar = Calendar(),
 }
 
 pub fn parse(text: Str) -> List<Household> {
@@ -71,6 +73,7 @@ fn read_line(edit drafts: List<Draft>, words: [Str], line: Int) {
     ["change", date, hour, offset] => draft.add_change(parse_wall(date, hour), parse_offset(offset))
     ["through", date] => draft.set_known_through(date)
     ["hours", days, hours, rating] => draft.rate(days, hours, parse_rating(rating))
+    ["on", dates, hours, rating] => draft.calendar.add_mark(parse_mark(dates, hours, rating))
     else => fail BadLine { message: "expected {expected_form(keyword)}" }
   }
 }
@@ -80,7 +83,8 @@ table expected_form(keyword: Str) -> Str {
   "change"  => "a line like `change 2027-03-28 00:00 UTC+03:00`"
   "through" => "a line like `through 2028-03-25`"
   "hours"   => "a line like `hours mon-fri 07-09 2`"
-  else      => "a line that starts with household, clock, change, through or hours"
+  "on"      => "a line like `on 2027-01-09 07-12 impossible`"
+  else      => "a line that starts with household, clock, change, through, hours or on"
 }
 
 fn new_name(drafts: [Draft], words: [Str]) -> Text {
@@ -120,7 +124,8 @@ fn Draft.set_known_through(edit self, word: Str) {
   @known_through = date
 }
 
-// No line may override another, or it could quietly undo an hour that was marked impossible.
+// No `hours` line may override another, or it could quietly undo an hour that was marked
+// impossible.
 fn Draft.rate(edit self, days: Str, hours: Str, rating: Points?) {
   (from, until) = parse_hours(hours)
   for day in parse_days(days) {
@@ -145,7 +150,7 @@ fn Draft.finish(self) -> Household {
   // An hour that isn't rated stays impossible.
   var ratings: [Points?; hours_per_week] = [none; hours_per_week]
   for index, rating in @ratings { ratings[index] = rating }
-  Household { name: @name, clock, known_through: @known_through, ratings }
+  Household { name: @name, clock, known_through: @known_through, ratings, calendar: @calendar }
 }
 
 // Reads "UTC+02:00" or "UTC-03:30".
@@ -164,6 +169,26 @@ fn parse_offset(word: Str) -> Offset {
 fn parse_wall(date: Str, hour: Str) -> WallTime {
   clocks.parse_date_and_time(date, hour)
     else fail BadLine { message: "expected a time like 2027-03-28 02:00, not {date} {hour}" }
+}
+
+fn parse_mark(dates: Str, hours: Str, rating: Str) -> Mark {
+  (from, until) = parse_hours(hours)
+  Mark { dates: parse_dates(dates), from, until, rating: parse_rating(rating) }
+}
+
+// Reads "2027-01-09" or "2027-07-01..2027-08-31".
+fn parse_dates(word: Str) -> Dates {
+  (start, end) = word.cut_text("..")
+  (some(first), some(last)) = (time.Date.parse(start), time.Date.parse(end else start))
+    else fail BadLine {
+      message: "expected dates like 2027-01-09 or 2027-07-01..2027-08-31, not {word}",
+    }
+
+  if last < first {
+    fail BadLine { message: "the range {word} ends before it begins" }
+  }
+
+  Dates { first: first.day_number(), last: last.day_number() }
 }
 
 fn parse_rating(word: Str) -> Points? {

@@ -89,6 +89,19 @@ test "a bad line is refused, with its number" {
     "household \u{1b}[2J",
     "through 2028-02-30",
     "hello",
+    "on",
+    "on 2027-01-09 07-09",
+    "on 2027-01-09 07-09 1 2",
+    "on sat 07-09 1",
+    "on 2027-02-29 07-09 1",
+    "on 2027-01-09..2027-02-30 07-09 1",
+    "on 2027-01-09..2027-01-08 07-09 1",
+    "on 2027-01-09.. 07-09 1",
+    "on ..2027-01-09 07-09 1",
+    "on 2027-01-09...2027-01-10 07-09 1",
+    "on 2027-01-09..2027-01-10..2027-01-11 07-09 1",
+    "on 2027-01-09 07-07 1",
+    "on 2027-01-09 07-09 1000001",
   )
   expect parse_with("{line}\nhours sun 07-09 1") fails Mistake { line: 6, .. }
 }
@@ -110,6 +123,10 @@ test "a file has to be complete" {
   expect parse("household A\nchange 2027-03-28 02:00 UTC+01:00") fails Mistake { line: 2, .. }
   expect parse("household A") fails Mistake { line: 1, message: "A has no clock line" }
   expect parse_with("") fails Mistake { line: 4, message: "B has no hours lines" }
+  expect parse_with("on 2027-01-09 07-09 1") fails Mistake {
+    line: 4,
+    message: "B has no hours lines",
+  }
 }
 
 test "a damaged file is read or refused, without a panic" (position: u16, new_byte: u8?) {

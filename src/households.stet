@@ -1,6 +1,7 @@
 // A household's ratings of its hours, and what a call at a given time would cost it.
 import time
 import unicode
+import ./calendars { Calendar }
 import ./clocks { ClockTable, Minute, WallTime }
 
 pub const call_minutes = 60
@@ -22,6 +23,7 @@ pub data Household {
   known_through: time.Date? = none,
   // The points for each local hour from the start of Monday. An impossible hour has none.
   ratings: [Points?; hours_per_week],
+  calendar: Calendar = Calendar(),
 }
 
 pub fn id_of(name: Str) -> Id { unicode.name_key(name) }
@@ -70,12 +72,15 @@ fn hour_of_week(wall: WallTime) -> Int {
 
 // Returns the points for the local hour that this minute is in, or none if that's impossible.
 pub fn Household.rating_at(self, minute: Minute) -> Points? {
-  // It's the rating for the weekday and the hour that the household's own clocks show.
+  // It's the rating for the weekday and the hour that the household's own clocks show, unless its
+  // calendar gives that date another.
   spec wall = minute + @clock.offset_at(minute)
   spec weekday = time.Date.from_day_number(wall.floor_div(24 * 60)).weekday()
-  claim result == @ratings[(weekday - 1) * 24 + wall.floor_mod(24 * 60) / 60]
+  spec weekly = @ratings[(weekday - 1) * 24 + wall.floor_mod(24 * 60) / 60]
+  claim result == @calendar.rating_at(wall, weekly)
 
-  @ratings[hour_of_week(@clock.wall_time(minute))]
+  shown = @clock.wall_time(minute)
+  @calendar.rating_at(shown, @ratings[hour_of_week(shown)])
 }
 
 // Returns what a call costs this household, or none if it can't be invited. A call can touch
@@ -97,7 +102,8 @@ pub fn Household.cost(self, start: Start) -> Points? {
   worst
 }
 
-// Returns the most points that this household gives any hour, or 0 if no hour is possible.
+// Returns the most points that this household gives any hour of its usual week, or 0 if none of
+// those is possible.
 pub fn Household.worst_rating(self) -> Points {
   claim every rating in @ratings { (rating else 0) <= result }
   claim result == 0 or any rating in @ratings { rating == result }

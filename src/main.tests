@@ -350,6 +350,57 @@ test "on weekdays there are two linked calls, which are settled one at a time" w
   })
 }
 
+// Returns the example's file, with these lines added to one household's part.
+fn example_with(name: Str, lines: Str) -> Text {
+  example_file().replace("household {name}\n", "household {name}\n{lines}\n")
+}
+
+const plan_next_week = "plan --now 2027-01-07T08:00:00Z"
+
+test "a plan goes by the ratings of particular dates" with scenarios {
+  with_example(() => {
+    lines = """
+      on 2027-01-09..2027-01-10 06-17 impossible
+      on 2027-01-11 07-08 impossible
+      on 2027-01-12 07-08 1
+      on 2027-01-11..2027-01-13 07-09 0
+      on 2027-01-13 06-10 3
+      """
+    write_file("family.txt", example_with("Montreal", lines))
+    expect run_command(plan_next_week).stdout == """
+      You're invited to family call 1, for an hour from 2027-01-12 12:00 UTC.
+        Beirut     Tuesday 12 January 2027  14:00 (UTC+02:00)  0 points
+        Montreal   Tuesday 12 January 2027  07:00 (UTC-05:00)  1 point
+        São Paulo  Tuesday 12 January 2027  09:00 (UTC-03:00)  1 point
+        Sydney     Tuesday 12 January 2027  23:00 (UTC+11:00)  2 points
+
+      """
+  })
+}
+
+test "an invitation isn't repeated once a guest has ruled out its date" with scenarios {
+  with_example(() => {
+    expect run_command(plan_saturday).exit_code == 0
+    write_file("family.txt", example_with("Montreal", "on 2027-01-09 07-12 9"))
+    expect run_command("invite").stdout == first_invitation
+    write_file("family.txt", example_with("Montreal", "on 2027-01-09 07-12 impossible"))
+    expect run_command("invite")
+      == failure(1, "the family file no longer lets Montreal make call 1, so cancel it")
+  })
+}
+
+test "an uninvited guest pays the date's rating, or else its worst weekly one" with scenarios {
+  with_example(() => {
+    expect run_command(plan_saturday).exit_code == 0
+    (rating, points) = each(("7", 7), ("impossible", 3))
+    newcomer = "household Paris\nclock UTC+01:00\nhours daily 06-09 3\nhours daily 09-22 0\n"
+    dates = "on 2027-01-09 13-14 {rating}\non 2027-01-09 15-16 50"
+    write_file("family.txt", example_file() + newcomer + dates)
+    expect run_command("record 1 Paris {after_the_call}").stdout
+      .contains("Paris      came uninvited  {points} points")
+  })
+}
+
 test "the command agrees with a slow model" with scenarios {
   set_time_limit(120s)
   var seen = List<Text>()

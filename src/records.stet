@@ -99,7 +99,7 @@ fn Call.price(self, family: [Household], id: Str) -> Points? {
   household = try family.first_where(each => each.id() == id)
 
   // It may have joined, or freed the hour, since the call was planned. If not, it came in an hour
-  // that it marked impossible, which is at least as bad as any other.
+  // that it marked impossible, which is at least as bad as any in its usual week.
   household.cost(@start) else household.worst_rating()
 }
 
@@ -163,8 +163,8 @@ pub fn Record.settle(
     }
   }
 
-  // One that came uninvited pays what the call costs it, or the most that it gives any hour if this
-  // one is impossible. A correction keeps to that.
+  // One that came uninvited pays what the call costs it, or its worst weekly rating if this
+  // hour is impossible. A correction keeps to that.
   claim if succeeds {
     every id in attendees {
       spec was = (old @calls)[number - 1]
