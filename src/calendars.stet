@@ -14,6 +14,8 @@ pub data Mark { dates: Dates, from: Int, until: Int, rating: Points? }
 pub type Calendar {
   // For each hour of the day, the worst rating that each date has been given, as a level.
   by_hour: List<Timeline> = List.filled(24, Timeline()),
+  // The dates when the household is away are at level 1.
+  away: Timeline = Timeline(),
 }
 
 // A worse rating has a higher level, and level 0 means that no line covers the hour.
@@ -33,8 +35,15 @@ pub fn Calendar.add_mark(edit self, mark: Mark) {
   }
 }
 
+pub fn Calendar.add_trip(edit self, dates: Dates) { @away.raise(dates.first, dates.last + 1, 1) }
+
+pub fn Calendar.is_away(self, wall: WallTime) -> Bool {
+  @away.level_on(wall.floor_div(clocks.minutes_per_day)) > 0
+}
+
 // Returns the rating of the hour that the clocks show, given the one that it has in a usual week.
 pub fn Calendar.rating_at(self, wall: WallTime, weekly: Points?) -> Points? {
+  if @is_away(wall) { return none }
   hour = wall.floor_div(60)
   level = @by_hour[hour.floor_mod(24)].level_on(hour.floor_div(24))
   if level == 0 { weekly } else if level == impossible_level { none } else { level - 1 }

@@ -55,3 +55,19 @@ test "an on line may name any date, whatever the through day" {
   expect household.costs_on(each("1970-01-01", "2027-01-09", "9997-12-31"), [0, 1, 23])
     == [2, none, 2]
 }
+
+test "being away rules out every hour of those dates, whatever any other line says" {
+  (trip, free) = ("away 2027-01-09..2027-01-10", "on 2027-01-08..2027-01-10 22-21 0")
+  household = household_with(each("{trip}\n{free}", "{free}\n{trip}\naway 2027-01-10"))
+  expect household.costs_on("2027-01-08", [23, 24, 36, 71, 72]) == [0, none, none, none, 0]
+}
+
+test "a trip's dates are by the household's own clock" {
+  household = household_with(
+    "change 2027-01-01 00:00 UTC+05:45\non 2027-01-01..2027-01-31 00-24 0\naway 2027-01-09"
+  )
+  expect household.cost(at("2027-01-08 17:15")) == 0
+  expect household.cost(at("2027-01-08 17:16")) is none
+  expect household.cost(at("2027-01-09 18:14")) is none
+  expect household.cost(at("2027-01-09 18:15")) == 0
+}

@@ -74,6 +74,7 @@ fn read_line(edit drafts: List<Draft>, words: [Str], line: Int) {
     ["through", date] => draft.set_known_through(date)
     ["hours", days, hours, rating] => draft.rate(days, hours, parse_rating(rating))
     ["on", dates, hours, rating] => draft.calendar.add_mark(parse_mark(dates, hours, rating))
+    ["away", dates] => draft.calendar.add_trip(parse_dates(dates))
     else => fail BadLine { message: "expected {expected_form(keyword)}" }
   }
 }
@@ -84,7 +85,8 @@ table expected_form(keyword: Str) -> Str {
   "through" => "a line like `through 2028-03-25`"
   "hours"   => "a line like `hours mon-fri 07-09 2`"
   "on"      => "a line like `on 2027-01-09 07-12 impossible`"
-  else      => "a line that starts with household, clock, change, through, hours or on"
+  "away"    => "a line like `away 2027-02-10..2027-02-24`"
+  else      => "a line that starts with household, clock, change, through, hours, on or away"
 }
 
 fn new_name(drafts: [Draft], words: [Str]) -> Text {

@@ -102,6 +102,11 @@ test "a bad line is refused, with its number" {
     "on 2027-01-09..2027-01-10..2027-01-11 07-09 1",
     "on 2027-01-09 07-07 1",
     "on 2027-01-09 07-09 1000001",
+    "away",
+    "away 2027-02-29",
+    "away 2027-01-20..2027-01-19",
+    "away 2027-01-19 2027-01-20",
+    "away 2027-01-19 07-09",
   )
   expect parse_with("{line}\nhours sun 07-09 1") fails Mistake { line: 6, .. }
 }
@@ -123,7 +128,7 @@ test "a file has to be complete" {
   expect parse("household A\nchange 2027-03-28 02:00 UTC+01:00") fails Mistake { line: 2, .. }
   expect parse("household A") fails Mistake { line: 1, message: "A has no clock line" }
   expect parse_with("") fails Mistake { line: 4, message: "B has no hours lines" }
-  expect parse_with("on 2027-01-09 07-09 1") fails Mistake {
+  expect parse_with(each("on 2027-01-09 07-09 1", "away 2027-01-09")) fails Mistake {
     line: 4,
     message: "B has no hours lines",
   }

@@ -383,7 +383,10 @@ test "an invitation isn't repeated once a guest has ruled out its date" with sce
     expect run_command(plan_saturday).exit_code == 0
     write_file("family.txt", example_with("Montreal", "on 2027-01-09 07-12 9"))
     expect run_command("invite").stdout == first_invitation
-    write_file("family.txt", example_with("Montreal", "on 2027-01-09 07-12 impossible"))
+    write_file(
+      "family.txt",
+      example_with("Montreal", each("on 2027-01-09 07-12 impossible", "away 2027-01-09")),
+    )
     expect run_command("invite")
       == failure(1, "the family file no longer lets Montreal make call 1, so cancel it")
   })
@@ -398,6 +401,90 @@ test "an uninvited guest pays the date's rating, or else its worst weekly one" w
     write_file("family.txt", example_file() + newcomer + dates)
     expect run_command("record 1 Paris {after_the_call}").stdout
       .contains("Paris      came uninvited  {points} points")
+  })
+}
+
+test "hours shows dated ratings and trips, on a night when the clocks go back" with scenarios {
+  with_example(() => {
+    write_file(
+      "family.txt",
+      """
+        household Beirut
+        clock UTC+03:00
+        change 2027-10-31 00:00 UTC+02:00
+        hours daily 07-23 0
+        on 2027-10-28..2027-10-29 22-05 4
+        on 2027-10-30 23-01 2
+        on 2027-10-30 12-14 impossible
+        household Adelaide
+        clock UTC+10:30
+        away 2027-10-31..9000-01-01
+        hours daily 00-24 1
+        on 2027-10-30 18-03 0
+        """,
+    )
+    expect run_command("hours 2027-10-30").stdout == """
+      Local times and points on Saturday 30 October 2027 (UTC). A dash means impossible.
+
+      UTC    Beirut       Adelaide
+      00:00  Sat 03:00 4  Sat 10:30 1
+      01:00  Sat 04:00 4  Sat 11:30 1
+      02:00  Sat 05:00 -  Sat 12:30 1
+      03:00  Sat 06:00 -  Sat 13:30 1
+      04:00  Sat 07:00 0  Sat 14:30 1
+      05:00  Sat 08:00 0  Sat 15:30 1
+      06:00  Sat 09:00 0  Sat 16:30 1
+      07:00  Sat 10:00 0  Sat 17:30 1
+      08:00  Sat 11:00 0  Sat 18:30 0
+      09:00  Sat 12:00 -  Sat 19:30 0
+      10:00  Sat 13:00 -  Sat 20:30 0
+      11:00  Sat 14:00 0  Sat 21:30 0
+      12:00  Sat 15:00 0  Sat 22:30 0
+      13:00  Sat 16:00 0  Sat 23:30 -
+      14:00  Sat 17:00 0  Sun 00:30 -
+      15:00  Sat 18:00 0  Sun 01:30 -
+      16:00  Sat 19:00 0  Sun 02:30 -
+      17:00  Sat 20:00 0  Sun 03:30 -
+      18:00  Sat 21:00 0  Sun 04:30 -
+      19:00  Sat 22:00 0  Sun 05:30 -
+      20:00  Sat 23:00 2  Sun 06:30 -
+      21:00  Sat 23:00 2  Sun 07:30 -
+      22:00  Sun 00:00 2  Sun 08:30 -
+      23:00  Sun 01:00 -  Sun 09:30 -
+
+      """
+  })
+}
+
+test "a household that's home for part of the search is still reached" with scenarios {
+  with_example(() => {
+    write_file("family.txt", example_with("Montreal", "away 2027-01-09..2027-01-10"))
+    expect run_command(plan_next_week).stdout == """
+      No single hour works for everyone, so there are two linked calls.
+      On both, to carry the news: São Paulo, Sydney.
+
+      You're invited to family call 1, for an hour from 2027-01-08 10:00 UTC.
+        Beirut     Friday 8 January 2027  12:00 (UTC+02:00)  0 points
+        São Paulo  Friday 8 January 2027  07:00 (UTC-03:00)  1 point
+        Sydney     Friday 8 January 2027  21:00 (UTC+11:00)  0 points
+
+      You're invited to family call 2, for an hour from 2027-01-08 22:00 UTC.
+        Montreal   Friday 8 January 2027    17:00 (UTC-05:00)  0 points
+        São Paulo  Friday 8 January 2027    19:00 (UTC-03:00)  0 points
+        Sydney     Saturday 9 January 2027  09:00 (UTC+11:00)  0 points
+
+      """
+  })
+}
+
+test "dates that can't be right are explained" with scenarios {
+  with_example(() => {
+    (dates, message) = each(
+      ("2027-01-20..2027-01-19", "the range 2027-01-20..2027-01-19 ends before it begins"),
+      ("2027-02-29", "expected dates like 2027-01-09 or 2027-07-01..2027-08-31, not 2027-02-29"),
+    )
+    write_file("family.txt", "household Beirut\nclock UTC+02:00\nhours daily 07-23 0\naway {dates}")
+    expect run_command(plan_next_week) == failure(2, "family.txt:4: {message}")
   })
 }
 
