@@ -2,7 +2,7 @@
 import ./clocks { Instant, Minute }
 import ./households { Household, Id, Points, Start }
 import ./planner { Days, Slot }
-import ./records { Call, Record }
+import ./records { Call, Names, Record }
 import ./reports
 
 // The request made sense, but can't be carried out as things stand.
@@ -45,7 +45,7 @@ spec fn reach_everyone(calls: [Call], family: [Household]) -> Bool {
   }
 }
 
-fn add_calls(edit record: Record, family: [Household], chosen: planner.Plan) {
+fn add_calls(edit record: Record, family: [Household], chosen: planner.Plan, excused: Names?) {
   proved require households.have_distinct_ids(family)
   proved require planner.is_valid(chosen, family)
 
@@ -62,7 +62,9 @@ fn add_calls(edit record: Record, family: [Household], chosen: planner.Plan) {
   claim reach_everyone(record.calls[before.size..], family)
   claim every call in record.calls[before.size..] { can_all_come(call, family) }
 
-  for call in chosen.calls() { record.add_call(call.start, guest_list(family, call)) }
+  for call in chosen.calls() {
+    record.add_call(call.start, guest_list(family, call), excused)
+  }
 }
 
 const micros_per_minute = 60_000_000
@@ -119,6 +121,20 @@ pub fn hours(family: [Household], day_start: Instant) -> Text {
   reports.hours(family, day_start)
 }
 
+// Returns the households that a plan has to reach, and the names of the others.
+fn roll_call(family: [Household], from: Instant, days: Days) -> (List<Household>, List<Text>) {
+  var present = List<Household>(), excused = List<Text>()
+  for household in family {
+    if planner.is_excused(household, from, days) {
+      excused.push(household.name)
+    } else {
+      present.push(household)
+    }
+  }
+
+  (present, excused)
+}
+
 pub fn plan(
   edit record: Record,
   family: [Household],
@@ -135,7 +151,8 @@ pub fn plan(
   }
 
   claim if succeeds {
-    planner.choose(family, old record, search_start(first_day, now), days) is some(chosen)
+    spec start = search_start(first_day, now)
+    planner.choose(roll_call(family, start, days).0, old record, start, days) is some(chosen)
       and record.calls[before.size..].size == chosen.calls().size
       and every index, call in record.calls[before.size..] {
         call.start == chosen.calls()[index].start
@@ -168,19 +185,23 @@ pub fn plan(
     every call in record.calls[before.size..] { reports.guests_know_times(call, family) }
   }
 
-  // Nobody is left out.
-  claim if succeeds { reach_everyone(record.calls[before.size..], family) }
+  // Nobody is left out, unless they're excused.
+  claim if succeeds {
+    spec (present, _) = roll_call(family, search_start(first_day, now), days)
+    reach_everyone(record.calls[before.size..], present)
+  }
 
   // What it returns is the invitation to what it saved.
   claim if succeeds { result == invite(record, family) }
 
-  // It's refused just when a call is open, the day has passed, a clock table ends too soon or
-  // there's no plan. A refusal changes nothing.
+  // It's refused just when a call is open, the day has passed, a clock table ends too soon, too
+  // many are away or there's no plan. A refusal changes nothing.
   claim succeeds
     == (before.all(call => call.came is not none)
       and search_start(first_day, now) returns start
       and (every each in family { each.knows_times(start, start + days * 24 * 60 + 59) })
-      and planner.choose(family, old record, start, days) is not none)
+      and roll_call(family, start, days).0.size >= 2
+      and planner.choose(roll_call(family, start, days).0, old record, start, days) is not none)
   claim if fails { identical(record, old record) }
 
   // Until an open call is settled, we don't know who has borne the most.
@@ -196,12 +217,17 @@ pub fn plan(
     check_clock_table(household, from, last_start + households.call_minutes)
   }
 
-  chosen = planner.choose(family, record, from, days) else {
-    period = "{days.with_noun("day", "days")} from {clocks.utc_text(from)}"
-    fail Refused { message: "no call can reach everyone in the {period}; see `turns hours DATE`" }
+  period = "{days.with_noun("day", "days")} from {clocks.utc_text(from)}"
+  (present, excused) = roll_call(family, from, days)
+  if present.size < 2 {
+    fail Refused { message: "too many households are away in the {period}: {excused.join(", ")}" }
   }
 
-  add_calls(edit record, family, chosen)
+  chosen = planner.choose(present, record, from, days) else fail Refused {
+    message: "no call can reach everyone in the {period}; see `turns hours DATE`",
+  }
+
+  add_calls(edit record, present, chosen, Names.of(excused))
 
   // So `invite` has an open call, and can't refuse.
   prove record.calls[before.size].came is none
@@ -258,12 +284,15 @@ pub fn invite(record: Record, family: [Household]) -> Text {
   }
 
   // Only one plan is open at a time, so two open calls are a linked pair.
-  match record.calls.filter(call => call.is_open()) {
+  open_calls = record.calls.filter(call => call.is_open())
+  match open_calls {
     [] => fail Refused { message: "no call is open, so plan one first" }
     [first, second] => invitations.insert(0, reports.link(family, first, second))
     else => {}
   }
 
+  // Each of a plan's calls has the same names.
+  if open_calls[0].excused is some(names) { invitations.push(reports.excused(names)) }
   invitations.join("\n")
 }
 

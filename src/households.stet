@@ -102,6 +102,10 @@ pub fn Household.cost(self, start: Start) -> Points? {
   worst
 }
 
+pub fn Household.is_away_at(self, minute: Minute) -> Bool {
+  @calendar.is_away(@clock.wall_time(minute))
+}
+
 // Returns the most points that this household gives any hour of its usual week, or 0 if none of
 // those is possible.
 pub fn Household.worst_rating(self) -> Points {

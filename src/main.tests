@@ -182,6 +182,7 @@ test "a damaged record is reported, and left alone" with scenarios {
       `{"calls":[{"start":0,"invited":{"a":1},"came":{"a":1,"a":1}}]}`,
       `{"calls":[{"start":0,"invited":{"a":1},"came":{"a":-1}}]}`,
       `{"calls":[{"start":0,"invited":{"a":1}}`,
+      `{"calls":[{"start":0,"invited":{"a":1},"excused":[]}]}`,
     )
     write_file("calls.json", damaged)
     result = run_command(each(plan_saturday, "invite", "status", "record 1 Beirut", "cancel 1"))
@@ -485,6 +486,112 @@ test "dates that can't be right are explained" with scenarios {
     )
     write_file("family.txt", "household Beirut\nclock UTC+02:00\nhours daily 07-23 0\naway {dates}")
     expect run_command(plan_next_week) == failure(2, "family.txt:4: {message}")
+  })
+}
+
+const kathmandu = """
+  household Kathmandu
+  clock UTC+05:45
+  hours daily 07-21 0
+  hours daily 21-23 3
+  on 2027-02-01 09-12 50
+
+  """
+
+test "a plan goes ahead without those who are away, and goes on naming them" with scenarios {
+  with_example(() => {
+    sydney_away =
+      example_with("Sydney", "away 2027-01-01..2027-01-14\non 2027-01-15 06-24 impossible")
+    write_file("family.txt", sydney_away + kathmandu + "away 2027-01-08..2027-01-20")
+    invitation = """
+      You're invited to family call 1, for an hour from 2027-01-09 13:00 UTC.
+        Beirut     Saturday 9 January 2027  15:00 (UTC+02:00)  0 points
+        Montreal   Saturday 9 January 2027  08:00 (UTC-05:00)  0 points
+        São Paulo  Saturday 9 January 2027  10:00 (UTC-03:00)  0 points
+
+      Away, so not invited: Sydney, Kathmandu.
+
+      """
+    expect run_command(plan_next_week) == CommandResult { stdout: invitation }
+
+    // They have come home, or been renamed or removed.
+    write_file(
+      "home.txt",
+      each(example_file() + kathmandu, example_file().replace("Sydney", "Perth")),
+    )
+    expect run_command("invite --family home.txt") == CommandResult { stdout: invitation }
+    expect run_command("record 1 Beirut Montreal Kathmandu {after_the_call}").stdout == """
+      Call 1, at 2027-01-09 13:00 UTC, is recorded.
+        Beirut     came            0 points
+        Montreal   came            0 points
+        Kathmandu  came uninvited  3 points
+        São Paulo  didn't come     not charged
+
+      """
+  })
+}
+
+test "the excused are named once, while either of two linked calls is open" with scenarios {
+  with_example(() => {
+    plan_weekdays = "plan --from 2027-01-11 --days 4 --now 2027-01-07T08:00:00Z"
+    without_them = run_command("{plan_weekdays} --calls other.json").stdout
+    ending = "\nAway, so not invited: Kathmandu.\n"
+    write_file("family.txt", example_file() + kathmandu + "away 2027-01-01..2027-01-31")
+    expect run_command(plan_weekdays).stdout == without_them + ending
+
+    canceled = each(1, 2)
+    expect run_command("cancel {canceled}").exit_code == 0
+    expect run_command("cancel {canceled} --calls other.json").exit_code == 0
+    expect run_command("invite").stdout == run_command("invite --calls other.json").stdout + ending
+
+    // The next plan has its own names.
+    expect run_command("cancel {3 - canceled}").exit_code == 0
+    expect not run_command("plan --now 2027-02-01T00:00:00Z").stdout.contains("Away")
+  })
+}
+
+test "an excused household's clock offers no starting times" with scenarios {
+  with_example(() => {
+    any_hour = "clock UTC+00:00\nhours daily 00-24 0\n"
+    write_file(
+      "family.txt",
+      "household A\n{any_hour}household B\n{any_hour}{kathmandu}away 2027-01-08..2027-01-20",
+    )
+    expect run_command("plan --now 2027-01-07T08:01:00Z").stdout.contains("2027-01-08 09:00 UTC")
+  })
+}
+
+test "nothing is saved if too many households are away" with scenarios {
+  with_example(() => {
+    var text = example_file()
+    for name in ["Beirut", "Montreal", "Sydney"] {
+      text = text.replace("household {name}\n", "household {name}\naway 2027-01-01..2027-01-31\n")
+    }
+
+    write_file("family.txt", text)
+    period = "7 days from 2027-01-08 08:00 UTC"
+    expect run_command(plan_next_week)
+      == failure(1, "too many households are away in the {period}: Beirut, Montreal, Sydney")
+    expect read_file("calls.json") is none
+  })
+}
+
+test "a household's clock table is checked though it would be excused" with scenarios {
+  with_example(() => {
+    write_file("family.txt", example_with("Montreal", "away 2028-01-01..2028-12-31"))
+    expect run_command("plan --from 2028-03-05 --days 8 --now 2028-03-01T00:00:00Z")
+      == failure(1, "Montreal's table of clock changes has to reach Sunday 12 March 2028")
+  })
+}
+
+test "a record in which nobody was excused keeps its old form" with scenarios {
+  with_example(() => {
+    guests = `{"beirut":0,"montreal":2,"são paulo":0,"sydney":2}`
+    saved = json.pretty(`{"calls":[{"start":29991600,"invited":` + guests + `}]}`) + "\n"
+    expect run_command(plan_saturday).exit_code == 0
+    expect read_file("calls.json") == saved
+    write_file("old.json", saved)
+    expect run_command("invite --calls old.json") == CommandResult { stdout: first_invitation }
   })
 }
 

@@ -466,6 +466,17 @@ fn borne_by(family: [Household], record: Record) -> List<Int> {
   family.map(household => record.borne(household.id()))
 }
 
+// Whether a search of these days goes ahead without this household.
+pub fn is_excused(household: Household, from: Instant, days: Days) -> Bool {
+  var is_away = false
+  for minute in from..from + days * clocks.minutes_per_day {
+    if household.cost(minute) is not none { return false }
+    is_away = is_away or household.is_away_at(minute)
+  }
+
+  is_away
+}
+
 // The plan's calls are priced right, and reach everyone.
 pub spec fn is_valid(plan: Plan, family: [Household]) -> Bool {
   match plan {

@@ -4,11 +4,16 @@ import json { Json }
 import ./clocks { Instant }
 import ./households { Household, Id, Points, Start }
 
+pub type Names = List<Text> where it.size > 0
+
 pub data Call {
   start: Start,
   invited: Map<Id, Points>,
   // This is none while the call is open, and empty if the call didn't happen.
   came: Map<Id, Points>? = none,
+  // The households that its plan went ahead without, as the family file named them then. A call
+  // with none is saved as it was before anyone could be away.
+  excused: Names? = none,
 }
 
 // A call's number is its position here, counting from 1.
@@ -80,14 +85,22 @@ pub fn Record.last_spoke(self, a: Str, b: Str) -> Start? {
     .max()
 }
 
-pub fn Record.add_call(edit self, start: Start, take invited: Map<Id, Points>) {
+pub fn Record.add_call(
+  edit self,
+  start: Start,
+  take invited: Map<Id, Points>,
+  take excused: Names? = none,
+) {
   // It's added as an open call, after all the others.
-  claim identical(@calls, old @calls + [Call { start, invited: old invited, came: none }])
+  claim identical(
+    @calls,
+    old @calls + [Call { start, invited: old invited, came: none, excused: old excused }],
+  )
 
   // An invitation costs nothing.
   claim every id: Id { total_charged(@calls, id) == total_charged(old @calls, id) }
 
-  @calls.push(Call { start, invited })
+  @calls.push(Call { start, invited, excused })
 }
 
 // Returns what attending costs a household, or none if there's no such household.

@@ -68,6 +68,9 @@ pub fn link(family: [Household], first: Call, second: Call) -> Text {
     + "On both, to carry the news: {on_both.map(each => each.name).join(", ")}.\n"
 }
 
+// Ends the invitations of a plan that went ahead without these households.
+pub fn excused(names: [Text]) -> Text { "Away, so not invited: {names.join(", ")}.\n" }
+
 fn in_points(points: Int) -> Text { points.with_noun("point", "points") }
 
 // Says who came to a settled call, and what each was charged.
