@@ -599,7 +599,9 @@ test "the command agrees with a slow model" with scenarios {
   set_time_limit(120s)
   var seen = List<Text>()
   with_example(() => {
-    for seed in 0..400 { seen.append(model.compare_with_model(seed)) }
+    for seed in 0..400 {
+      seen.append(model.compare_with_model(seed, has_dates: false))
+    }
   })
 
   // The families have to be varied enough to try all of these.
@@ -619,10 +621,30 @@ test "the command agrees with a slow model" with scenarios {
   expect kinds.filter(kind => seen.count(each => each == kind) < 100) == []
 }
 
-// `stet test --for` keeps trying new families here.
-test "the command agrees with the model on any seed" (seed: u32) with scenarios {
+test "the command agrees with the model when households mark dates and go away" with scenarios {
   set_time_limit(120s)
-  with_example(() => { _ = model.compare_with_model(seed) })
+  var seen = List<Text>()
+  with_example(() => {
+    for seed in 0..300 { seen.append(model.compare_with_model(seed, has_dates: true)) }
+  })
+
+  kinds = [
+    "0 calls, without someone",
+    "1 calls, without someone",
+    "2 calls, without someone",
+    "too many away",
+    "partly away",
+    "partly away, excused",
+    "came while away",
+  ]
+
+  expect kinds.filter(kind => seen.count(each => each == kind) < 20) == []
+}
+
+// `stet test --for` keeps trying new families here.
+test "the command agrees with the model on any seed" (seed: u32, has_dates: Bool) with scenarios {
+  set_time_limit(120s)
+  with_example(() => { _ = model.compare_with_model(seed, has_dates) })
 }
 
 table Writer | arguments: Str {

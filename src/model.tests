@@ -54,9 +54,38 @@ fn in_points(points: Int) -> Text {
 // The clocks move by this many minutes, forward or back.
 data Shift { at: Int, by: Int }
 
+// An `on` line, or an `away` line if it has no hours. Its dates are midnights on the wall.
+data Dated { first: Int, last: Int, hours: (Int, Int)?, rating: Int? }
+
+fn rating_text(rating: Int?) -> Text {
+  if rating is some(points) { "{points}" } else { "impossible" }
+}
+
+fn Dated.text(self) -> Text {
+  dates = short_date(@first) + if @last == @first { "" } else { "..{short_date(@last)}" }
+  (from, until) = @hours else return "away {dates}\n"
+  "on {dates} {from}-{until} {rating_text(@rating)}\n"
+}
+
+fn Dated.covers(self, wall: Int) -> Bool {
+  (from, until) = @hours else (0, 24)
+  for midnight in @first..=@last by 1440 {
+    end = midnight + until * 60 + if until < from { 1440 } else { 0 }
+    if midnight + from * 60 <= wall < end { return true }
+  }
+
+  false
+}
+
 // A household rates each three hours of its week, from the start of Wednesday. Its offset and its
 // shifts are all in whole quarters of an hour.
-data Home { name: Text, first_offset: Int, shifts: List<Shift>, ratings: List<Int?> }
+data Home {
+  name: Text,
+  first_offset: Int,
+  shifts: List<Shift>,
+  ratings: List<Int?>,
+  dated: List<Dated> = [],
+}
 
 fn Home.offset(self, time: Int) -> Int {
   @first_offset + @shifts.sum(shift => if shift.at <= time { shift.by } else { 0 })
@@ -70,24 +99,44 @@ fn Home.text(self) -> Text {
   }
 
   for part, rating in @ratings {
-    word = if rating is some(points) { "{points}" } else { "impossible" }
+    word = rating_text(rating)
     text += "hours {weekdays[part / 8][..3]} {part % 8 * 3}-{part % 8 * 3 + 3} {word}\n"
   }
 
-  text
+  text + @dated.map(line => line.text()).join("")
+}
+
+fn Home.is_away(self, time: Int) -> Bool {
+  @dated.any(line => line.hours is none and line.covers(time + @offset(time)))
+}
+
+fn Home.rating(self, time: Int) -> Int? {
+  if @is_away(time) { return none }
+  wall = time + @offset(time)
+  given = @dated.filter(line => line.covers(wall)).map(line => line.rating)
+  if given.is_empty() { return @ratings[wall / 180 % 56] }
+  if given.has(none) { none } else { given.filter_map(rating => rating).max() }
 }
 
 fn Home.points(self, start: Int) -> Int? {
   var worst = 0
-  for time in start..start + 60 by 15 {
-    worst = max(worst, try @ratings[(time + @offset(time)) / 180 % 56])
-  }
-
+  for minute in [0, 15, 30, 45, 59] { worst = max(worst, try @rating(start + minute)) }
   worst
 }
 
+fn Home.is_excused(self, from: Int, days: Int) -> Bool {
+  search = List.filled_by(days * 1440, minute => from + minute)
+  search.any(time => @is_away(time)) and search.all(time => @points(time) is none)
+}
+
 // These have the form of calls.json, and a household's id there is its name in lower case.
-data Call { start: Int, invited: Map<Text, Int>, came: Map<Text, Int>? = none }
+data Call {
+  start: Int,
+  invited: Map<Text, Int>,
+  came: Map<Text, Int>? = none,
+  excused: List<Text>? = none,
+}
+
 data Saved is Json { calls: List<Call> }
 
 data Family { homes: List<Home>, calls: List<Call> = [] }
@@ -166,6 +215,18 @@ fn demerits(plan: [Option], borne: [Int], last_spoke: Map<(Int, Int), Int>) -> L
 
 // Adds the best plan's calls, if there is one, and returns how many it has.
 fn Family.plan(edit self, from: Int, days: Int) -> Int {
+  excused = @homes.filter(home => home.is_excused(from, days)).map(home => home.name)
+  var rest = Family { homes: @homes.filter(home => not excused.has(home.name)), calls: @calls }
+  if rest.homes.size < 2 { return 0 }
+  count = rest.plan_for_all(from, days)
+  for call in rest.calls.last_items(count) {
+    @calls.push(Call { ..call, excused: if excused.is_empty() { none } else { excused } })
+  }
+
+  count
+}
+
+fn Family.plan_for_all(edit self, from: Int, days: Int) -> Int {
   borne = @homes.map(home => @borne(home))
   var last_spoke = Map<(Int, Int), Int>()
   for a in 0..@homes.size {
@@ -203,7 +264,19 @@ fn Family.invitation(self) -> Text {
     }
   }
 
+  if open.last() is some(call) and call.excused is some(names) {
+    text += "Away, so not invited: {names.join(", ")}.\n"
+  }
+
   text
+}
+
+// Whether a call is open, and all the guests of the open calls can still come.
+fn Family.can_invite(self) -> Bool {
+  open = @calls.filter(call => call.came is none)
+  not open.is_empty() and open.all(call => {
+    @homes.all(home => not call.invited.has(home.id()) or home.points(call.start) is not none)
+  })
 }
 
 // Records who came, and returns what should be said about it.
@@ -286,6 +359,26 @@ fn random_ratings(edit rng: random.Rng) -> List<Int?> {
   ratings
 }
 
+// Returns a few lines about the days around this time. They often overlap.
+fn random_dated(edit rng: random.Rng, now: Int) -> List<Dated> {
+  var lines = List<Dated>()
+  for _ in 0..rng.below(6) {
+    first = (now / 1440 - 2 + rng.below(6)) * 1440
+    last = first + pick(edit rng, [0, 0, 1, 2, 5]) * 1440
+    from = rng.below(24)
+    until = if rng.chance(0.1) { 24 } else { (from + 1 + rng.below(23)) % 24 }
+    hours: (Int, Int)? = if rng.chance(0.2) { none } else { (from, until) }
+    lines.push(Dated {
+      first,
+      last,
+      hours,
+      rating: if rng.chance(0.25) { none } else { rng.below(5) },
+    })
+  }
+
+  lines
+}
+
 fn random_home(edit rng: random.Rng, name: Str, first_day: Int) -> Home {
   var shifts = List<Shift>(), at = first_day
   for _ in 0..rng.below(4) {
@@ -324,6 +417,7 @@ fn Family.settle_at_random(edit self, edit rng: random.Rng, index: Int, now: Int
       if not is_invited {
         is_possible = home.points(@calls[index].start) is not none
         seen.push_unique(if is_possible { "uninvited, at a possible hour" } else { "uninvited" })
+        if home.is_away(@calls[index].start) { seen.push_unique("came while away") }
       }
     }
   }
@@ -354,15 +448,23 @@ fn Family.cancel(edit self, index: Int, now: Int) {
   @expect_command("cancel {index + 1}", now, 0, output)
 }
 
+fn Family.redraw_dates(edit self, edit rng: random.Rng, now: Int) {
+  for edit home in @homes {
+    if rng.chance(0.6) { home.dated = random_dated(edit rng, now) }
+  }
+}
+
 // Has a family of three to five plan six times, and expects the program to print and save what the
-// model does. Returns a word for each notable thing that happened.
-pub fn compare_with_model(seed: Int) -> List<Text> {
+// model does. Only with `has_dates` does it have `on` and `away` lines. Returns a word for each
+// notable thing that happened.
+pub fn compare_with_model(seed: Int, has_dates: Bool) -> List<Text> {
   var rng = random.new(seed), family = Family { homes: [] }, seen = List<Text>()
   var now = (20 + rng.below(75)) * 1440 + rng.below(1440)
   for name in ["Ada", "Bo", "Cy", "Di", "Ed"][..3 + rng.below(3)] {
     family.homes.push(random_home(edit rng, name, now.round_up(1440)))
   }
 
+  if has_dates { family.redraw_dates(edit rng, now) }
   family.write_file()
   write_file("calls.json", `{"calls":[]}`)
   shown_day = now.round_up(1440) + rng.below(3) * 1440
@@ -379,6 +481,7 @@ pub fn compare_with_model(seed: Int) -> List<Text> {
     count = family.plan(from, days)
     family.expect_command(command, now, if count == 0 { 1 } else { 0 }, family.invitation())
     seen.push("{count} calls")
+    if has_dates { seen.append(family.notable_absences(from, days, count)) }
 
     // Canceling the calls and asking again gives the same times, under new numbers.
     if rng.chance(0.35) {
@@ -392,7 +495,14 @@ pub fn compare_with_model(seed: Int) -> List<Text> {
       if rng.chance(0.25) { home.ratings = random_ratings(edit rng) }
     }
 
+    if has_dates { family.redraw_dates(edit rng, now + 1440) }
     family.write_file()
+    if family.can_invite() {
+      family.expect_command("invite", now, 0, family.invitation())
+    } else {
+      family.expect_command("invite", now, 1, "")
+    }
+
     for index in family.calls.size - count..family.calls.size {
       call = family.calls[index]
       seen.append(family.notable(call, from))
@@ -419,6 +529,22 @@ fn Family.notable(self, call: Call, from: Int) -> List<Text> {
       if shift.by < 0 and from < shift.at <= call.start { seen.push("after the clocks go back") }
       if (shift.at - call.start).abs() <= 60 { seen.push("at a clock change") }
     }
+  }
+
+  seen
+}
+
+fn Family.notable_absences(self, from: Int, days: Int, count: Int) -> List<Text> {
+  var seen = List<Text>()
+  excused = @homes.count(home => home.is_excused(from, days))
+  if @homes.size - excused < 2 {
+    seen.push("too many away")
+  } else if excused > 0 {
+    seen.push("{count} calls, without someone")
+  }
+
+  for home in @homes.filter(each => each.is_away(from) != each.is_away(from + days * 1440 - 1)) {
+    seen.push(if home.is_excused(from, days) { "partly away, excused" } else { "partly away" })
   }
 
   seen
