@@ -83,6 +83,9 @@ pub fn Household.rating_at(self, minute: Minute) -> Points? {
   @calendar.rating_at(shown, @ratings[hour_of_week(shown)])
 }
 
+// The hour that the household's clocks show, counting from the start of 1970.
+fn Household.hour_at(self, minute: Minute) -> Int { @clock.wall_time(minute).floor_div(60) }
+
 // Returns what a call costs this household, or none if it can't be invited. A call can touch
 // several local hours, where a zone is half an hour off or the clocks change, and the worst counts.
 pub fn Household.cost(self, start: Start) -> Points? {
@@ -97,8 +100,14 @@ pub fn Household.cost(self, start: Start) -> Points? {
     any minute in start..start + call_minutes { @rating_at(minute) == cost }
   }
 
-  var worst = try @rating_at(start)
-  for minute in start + 1..start + call_minutes { worst = max(worst, try @rating_at(minute)) }
+  // Looking a rating up is the slow part of a search, so it's only done when the hour changes.
+  var worst = try @rating_at(start), hour = @hour_at(start)
+  for minute in start + 1..start + call_minutes {
+    if @hour_at(minute) == hour { continue }
+    hour = @hour_at(minute)
+    worst = max(worst, try @rating_at(minute))
+  }
+
   worst
 }
 

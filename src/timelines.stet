@@ -25,6 +25,11 @@ fn Timeline.split_at(edit self, day: Int) -> Size {
   taken
 }
 
+// Removes this step if it doesn't change the level, so that overlapping ranges don't pile up steps.
+fn Timeline.join_at(edit self, index: Size) {
+  if index > 0 and @steps[index - 1].level == @steps[index].level { _ = @steps.remove(index) }
+}
+
 // Brings the days in `from..until` up to this level, if they're below it.
 pub fn Timeline.raise(edit self, from: Int, until: Int, level: Size) {
   proved require from < until
@@ -32,4 +37,5 @@ pub fn Timeline.raise(edit self, from: Int, until: Int, level: Size) {
   first = @split_at(from)
   end = @split_at(until)
   for index in first..end { @steps[index].level = max(@steps[index].level, level) }
+  for index in reverse first..end + 1 { @join_at(index) }
 }
