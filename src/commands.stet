@@ -123,6 +123,13 @@ pub fn hours(family: [Household], day_start: Instant) -> Text {
 
 // Returns the households that a plan has to reach, and the names of the others.
 fn roll_call(family: [Household], from: Instant, days: Days) -> (List<Household>, List<Text>) {
+  proved require households.have_distinct_ids(family)
+
+  claim identical(result.0, family.filter(each => not planner.is_excused(each, from, days)))
+  claim result.1
+    == family.filter(each => planner.is_excused(each, from, days)).map(each => each.name)
+  claim households.have_distinct_ids(result.0)
+
   var present = List<Household>(), excused = List<Text>()
   for household in family {
     if planner.is_excused(household, from, days) {
@@ -231,6 +238,8 @@ pub fn plan(
 
   // So `invite` has an open call, and can't refuse.
   prove record.calls[before.size].came is none
+  prove every call in record.calls[before.size..] { can_all_come(call, family) }
+  prove every call in record.calls[before.size..] { reports.guests_know_times(call, family) }
   invite(record, family)
 }
 

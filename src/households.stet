@@ -78,6 +78,10 @@ pub fn Household.rating_at(self, minute: Minute) -> Points? {
   spec weekday = time.Date.from_day_number(wall.floor_div(24 * 60)).weekday()
   spec weekly = @ratings[(weekday - 1) * 24 + wall.floor_mod(24 * 60) / 60]
   claim result == @calendar.rating_at(wall, weekly)
+  claim if result is not none { @calendar.allows(wall) }
+
+  // A household with no `on` or `away` lines always has its weekly rating.
+  claim if @calendar.marks.is_empty() and @calendar.trips.is_empty() { result == weekly }
 
   shown = @clock.wall_time(minute)
   @calendar.rating_at(shown, @ratings[hour_of_week(shown)])
@@ -85,6 +89,12 @@ pub fn Household.rating_at(self, minute: Minute) -> Points? {
 
 // The hour that the household's clocks show, counting from the start of 1970.
 fn Household.hour_at(self, minute: Minute) -> Int { @clock.wall_time(minute).floor_div(60) }
+
+proof fn an_hour_has_one_rating(household: Household, one: Minute, other: Minute) {
+  require household.hour_at(one) == household.hour_at(other)
+
+  claim household.rating_at(one) == household.rating_at(other)
+}
 
 // Returns what a call costs this household, or none if it can't be invited. A call can touch
 // several local hours, where a zone is half an hour off or the clocks change, and the worst counts.
@@ -103,7 +113,15 @@ pub fn Household.cost(self, start: Start) -> Points? {
   // Looking a rating up is the slow part of a search, so it's only done when the hour changes.
   var worst = try @rating_at(start), hour = @hour_at(start)
   for minute in start + 1..start + call_minutes {
-    if @hour_at(minute) == hour { continue }
+    invariant hour == @hour_at(minute - 1)
+    invariant every each in start..minute { @rating_at(each) is some(points) and points <= worst }
+    invariant any each in start..minute { @rating_at(each) == worst }
+
+    if @hour_at(minute) == hour {
+      proof an_hour_has_one_rating(self, minute - 1, minute)
+      continue
+    }
+
     hour = @hour_at(minute)
     worst = max(worst, try @rating_at(minute))
   }
@@ -112,6 +130,8 @@ pub fn Household.cost(self, start: Start) -> Points? {
 }
 
 pub fn Household.is_away_at(self, minute: Minute) -> Bool {
+  claim result == any trip in @calendar.trips { trip.covers(minute + @clock.offset_at(minute)) }
+
   @calendar.is_away(@clock.wall_time(minute))
 }
 

@@ -468,6 +468,11 @@ fn borne_by(family: [Household], record: Record) -> List<Int> {
 
 // Whether a search of these days goes ahead without this household.
 pub fn is_excused(household: Household, from: Instant, days: Days) -> Bool {
+  // It's away for some minute of the search, and couldn't come to a call that starts at any.
+  claim result
+    == ((any minute in from..from + days * 24 * 60 { household.is_away_at(minute) })
+      and every minute in from..from + days * 24 * 60 { household.cost(minute) is none })
+
   var is_away = false
   for minute in from..from + days * clocks.minutes_per_day {
     if household.cost(minute) is not none { return false }
