@@ -45,6 +45,14 @@ spec fn reach_everyone(calls: [Call], family: [Household]) -> Bool {
   }
 }
 
+spec fn is_invited(calls: [Call], household: Household) -> Bool {
+  any call in calls { call.invited.has(household.id()) }
+}
+
+spec fn is_named(calls: [Call], household: Household) -> Bool {
+  every call in calls { call.excused is some(names) and names.has(household.name) }
+}
+
 fn add_calls(edit record: Record, family: [Household], chosen: planner.Plan, excused: Names?) {
   proved require households.have_distinct_ids(family)
   proved require planner.is_valid(chosen, family)
@@ -56,10 +64,12 @@ fn add_calls(edit record: Record, family: [Household], chosen: planner.Plan, exc
     spec added = record.calls[before.size + index]
     added.start == call.start
       and added.came is none
+      and added.excused == excused
       and are_right_guests(added.invited, family, call.start)
   }
 
   claim reach_everyone(record.calls[before.size..], family)
+  claim every household in family { is_invited(record.calls[before.size..], household) }
   claim every call in record.calls[before.size..] { can_all_come(call, family) }
 
   for call in chosen.calls() {
@@ -129,6 +139,16 @@ fn roll_call(family: [Household], from: Instant, days: Days) -> (List<Household>
   claim result.1
     == family.filter(each => planner.is_excused(each, from, days)).map(each => each.name)
   claim households.have_distinct_ids(result.0)
+  claim every household in family {
+    if planner.is_out_of_reach(household, from, days) {
+      result.1.has(household.name)
+    } else {
+      result.0.has(household)
+    }
+  }
+
+  // Without `away` lines nobody is excused, whatever is impossible.
+  claim if family.all(each => each.calendar.trips.is_empty()) { identical(result.0, family) }
 
   var present = List<Household>(), excused = List<Text>()
   for household in family {
@@ -187,6 +207,19 @@ pub fn plan(
     }
   }
 
+  // Nor for a minute that one of their `away` lines or impossible `on` lines covers.
+  claim if succeeds {
+    every call in record.calls[before.size..] {
+      every household in family {
+        if call.invited.has(household.id()) {
+          every minute in call.start..call.start + 60 {
+            household.calendar.allows(minute + household.clock.offset_at(minute))
+          }
+        }
+      }
+    }
+  }
+
   // Nor is anybody invited for a time that their clock table doesn't cover.
   claim if succeeds {
     every call in record.calls[before.size..] { reports.guests_know_times(call, family) }
@@ -196,6 +229,21 @@ pub fn plan(
   claim if succeeds {
     spec (present, _) = roll_call(family, search_start(first_day, now), days)
     reach_everyone(record.calls[before.size..], present)
+  }
+
+  // A household that's on no call is away and couldn't have come, and every call names it.
+  claim if succeeds {
+    spec (start, added) = (search_start(first_day, now), record.calls[before.size..])
+    every household in family {
+      is_invited(added, household)
+        or (planner.is_out_of_reach(household, start, days) and is_named(added, household))
+    }
+  }
+
+  // Each call names just the excused, in the family's order.
+  claim if succeeds {
+    spec (_, names) = roll_call(family, search_start(first_day, now), days)
+    every call in record.calls[before.size..] { (call.excused else []) == names }
   }
 
   // What it returns is the invitation to what it saved.

@@ -466,12 +466,16 @@ fn borne_by(family: [Household], record: Record) -> List<Int> {
   family.map(household => record.borne(household.id()))
 }
 
+// It's away for some minute of the search, and couldn't come to a call that starts at any.
+pub spec fn is_out_of_reach(household: Household, from: Instant, days: Days) -> Bool {
+  opaque
+  (any minute in from..from + days * 24 * 60 { household.is_away_at(minute) })
+    and every minute in from..from + days * 24 * 60 { household.cost(minute) is none }
+}
+
 // Whether a search of these days goes ahead without this household.
 pub fn is_excused(household: Household, from: Instant, days: Days) -> Bool {
-  // It's away for some minute of the search, and couldn't come to a call that starts at any.
-  claim result
-    == ((any minute in from..from + days * 24 * 60 { household.is_away_at(minute) })
-      and every minute in from..from + days * 24 * 60 { household.cost(minute) is none })
+  claim result == is_out_of_reach(household, from, days)
 
   var is_away = false
   for minute in from..from + days * clocks.minutes_per_day {
