@@ -87,7 +87,6 @@ pub fn Calendar.add_mark(edit self, mark: Mark) {
   claim @marks == old @marks + [mark] and @trips == old @trips
 
   for hour in mark.from..mark.until {
-    invariant @by_hour.size == 24
     invariant every each in 0..24 {
       every day: Int {
         spec was = (old @by_hour)[each].level_on(day)

@@ -113,6 +113,7 @@ pub fn Household.cost(self, start: Start) -> Points? {
   // Looking a rating up is the slow part of a search, so it's only done when the hour changes.
   var worst = try @rating_at(start), hour = @hour_at(start)
   for minute in start + 1..start + call_minutes {
+    // A minute that's skipped is in the same hour as the one before it, which has been counted.
     invariant hour == @hour_at(minute - 1)
     invariant every each in start..minute { @rating_at(each) is some(points) and points <= worst }
     invariant any each in start..minute { @rating_at(each) == worst }

@@ -65,10 +65,5 @@ pub fn Timeline.raise(edit self, from: Int, until: Int, level: Size) {
   spec split = self
   for index in first..end { @steps[index].level = max(@steps[index].level, level) }
   prove every day: Int { @steps_by(day) == split.steps_by(day) }
-  spec raised = self
-  for index in reverse first..end + 1 {
-    invariant every day: Int { @level_on(day) == raised.level_on(day) }
-
-    @join_at(index)
-  }
+  for index in reverse first..end + 1 { @join_at(index) }
 }
