@@ -15,11 +15,11 @@ None.
 
 ## Other rules
 - The points that households have borne only break ties. If one hour is always the cheapest, the same household keeps taking it.
-- An hour's rating is impossible on an `away` date, else the worst of the `on` lines that cover it, else the weekly one. An hour that the clocks show twice is covered both times.
-- `on` and `away` lines may name any date from the year 0000 to 9999. However many there are, and however long their ranges, they hardly slow `plan`.
+- An `on` or `away` line covers an hour that the clocks show twice both times.
+- `on` and `away` lines may name any date from the year 0000 to 9999. Hundreds of them, or a range of centuries, hardly slow `plan`.
 - The minutes of a search are those at which a call could start. A household whose trip begins just after the last of them isn't excused, even if that rules out its only hour.
 - `plan` checks every household's `through` day, then excuses households, and then refuses if fewer than two remain. An excused household's clock offers no starting times.
-- The names of the excused are saved with the plan, as the family file spelled and ordered them then. `invite` never adds a household that has joined or come home since.
+- The names of the excused are saved with the plan, as the family file spelled and ordered them then. `invite` repeats them while either of its calls is open.
 - An uninvited guest in an impossible hour, or that's away, pays its worst weekly rating. `on` lines don't count toward that.
 - A new call can't be planned while one is open. Each of two linked calls is recorded or canceled by itself.
 - No call is planned in the past, or for a minute that has already begun, and attendance can't be recorded before a call starts.

@@ -41,7 +41,7 @@ No weekday hour suits all four, so this gives two linked calls:
 | Command | What it does |
 |-|-|
 | `plan [--from DATE] [--days N]` | Chooses the next call, saves it and prints its invitation. It looks at 7 days, beginning 24 hours from now. A date is a day in UTC. |
-| `invite` | Prints the invitation again. |
+| `invite` | Prints the invitation again. It never adds a household that has joined or come home since the plan. To include one, cancel and plan again. |
 | `record CALL HOUSEHOLD...` | Records who came. Quote a name that has a space. To change what was recorded, add `--correct`. |
 | `cancel CALL` | Records that a call is off, or that nobody came. |
 | `status` | Shows each household's points, and when each pair last spoke. |
@@ -58,8 +58,13 @@ The family is read from family.txt, or `--family FILE`. The record is kept in ca
     hours daily   23-07 impossible
     hours mon-fri 07-09 2               # the points that a call costs it then
     hours sat,sun 09-23 0
+    on 2027-01-09 07-12 impossible      # optional: a date's hours, in place of the weekly rating
+    on 2027-07-01..2027-08-31 09-17 0   # a range includes both ends
+    away 2027-02-10..2027-02-24         # optional: every hour of these dates is impossible
 
-Hours are local, and `07-09` ends at 09:00. A range such as `23-07` runs into the next day. An hour that isn't rated is impossible, and rating one twice is an error.
+Hours are local, and `07-09` ends at 09:00. A range such as `23-07` runs into the next day. An hour that isn't rated is impossible, and rating one in two `hours` lines is an error.
+
+`on` and `away` take one date or a range, by the household's own clock. An `on` line can also free an hour that's usually impossible, and its `22-02` runs into the next day, even after the last date. These lines may come in any order, overlap, and name dates that are past or beyond `through`. Where several `on` lines cover an hour, the worst rating counts, and `away` overrules them all. A household still needs its `hours` lines.
 
 ## How the time is chosen
 A call lasts an hour, and starts on the hour for at least one household. Every household that can make it is invited.
@@ -70,20 +75,28 @@ If any hour suits everyone, there's one call. Otherwise there are two, which rea
 3. The fewest points for the household that has borne the most, then for the next, and so on.
 4. The earliest time.
 
+### When a household is away
+`plan` excuses a household if it's away for at least one minute of the search, and couldn't come to a call starting at any minute of it. Impossible hours alone never excuse anyone. The plan is chosen as if the excused weren't in the family, and its invitation ends by naming them:
+
+    Away, so not invited: Sydney, Kathmandu.
+
+They keep their points, and the times when they last spoke. One that comes anyway is recorded as an uninvited guest. If fewer than two households remain, `plan` refuses.
+
 ## What's proved, and what isn't
 The proofs cover any family and any record. They begin with the households as they were read from the family file, and end with the record that's handed over to be saved. They're about commands that finish, so they don't rule out a panic or running out of memory.
 
 **Proved** of local time:
 - A clock change takes effect at the minute when the old clocks would have shown its time, and changes nothing earlier. The offset at any minute is that of the latest change.
-- The rating for a minute is the one for the weekday and hour that the household's clocks then show. A call costs the worst rating that it touches.
+- A minute is rated by the date and hour that the household's clocks then show. It's impossible on an `away` date. Otherwise it has the worst rating of the `on` lines that cover it, or the weekly one if none does. A call costs the worst rating that it touches.
 
 **Proved** of the calls that `plan` adds to the record:
-- Nobody is invited for even a minute that they rated impossible. Every household that can come is invited, with the points that the call costs it, and nobody else is.
+- Nobody is invited for even a minute when they're away, or that's impossible for them on that date. Every household that can come is invited, with the points that the call costs it, and nobody else is.
+- A household is left out just when it's away for some minute of the search and couldn't come to a call starting at any. Each new call is saved with just those households' names, in the file's order. Without `away` lines, nobody is left out. In the next three points, the family is those who remain.
 - There's one call for everyone, or two that reach everyone, have a household in common, don't overlap and start within 24 hours. Each starts in the days that were searched, never in the past, and on the hour for at least one household.
 - Of the times that are on the hour for someone, there's one call whenever one suits everyone, and otherwise two whenever two can be linked.
 - No other allowed plan comes before the chosen one in the four preferences above, whether it has one call or two, and however many households have borne the same. So if other linked calls would have brought a pair together, they'd have parted a pair that has gone at least as long without speaking.
 - The new calls are open, and the earlier ones are unchanged.
-- It's refused only if a call is open, the first day has passed, the search would begin after 9997, a call at some minute of the search would run past a household's `through` day, or there's no plan. It's always refused then, and the record is unchanged.
+- It's refused only if a call is open, the first day has passed, the search would begin after 9997, a call at some minute of the search would run past a household's `through` day (even an excused one's), fewer than two households remain, or there's no plan. It's always refused then, and the record is unchanged.
 
 **Proved** of `invite`: it refuses just when no call is open, or when the family file no longer lets one of an open call's guests come, or the call runs past a guest's `through` day.
 
@@ -91,7 +104,7 @@ The proofs cover any family and any record. They begin with the households as th
 
 **Proved** of attendance and points:
 - A household's total counts each call that it attended once, and no other call. Being invited costs nothing.
-- Recording a call marks just the named households as having come. An invited one is charged the points that were saved with its invitation. An uninvited one is charged what the call costs it by the family file, or the most that it gives any hour if that time is impossible. A correction that still names it keeps that charge.
+- Recording a call marks just the named households as having come. An invited one is charged the points that were saved with its invitation. An uninvited one is charged what the call costs it by the family file, or its worst weekly rating if that time is impossible. A correction that still names it keeps that charge.
 - A household is never added to a call if it's recorded on another that starts at the same time. So a call that's canceled and planned again isn't charged under both numbers.
 - Attendance is never recorded before the call starts. An open call can always be canceled. Once it has started, it can be recorded for any known households that aren't on another call at that time.
 - Recording changes no other call, and changes a settled call only as a correction. Saying the same again succeeds and changes nothing. A refusal changes nothing.
@@ -105,9 +118,10 @@ The proofs cover any family and any record. They begin with the households as th
 **Checked on every run:** the family file's ranges, and that a saved record has the right form, with points that are whole numbers in range.
 
 **Only tested:**
-- Reading the clocks and hours from the family file, which names match, and passing the options and the current time to a command.
-- All printed text, including the local dates and times in an invitation.
+- Reading the clocks, hours and dates from the family file, which names match, and passing the options and the current time to a command.
+- All printed text, including the local dates and times in an invitation, and its line that names the excused.
+- That a record from before `away` lines still opens, and that a plan which excuses nobody is saved in the same form.
 - That the changed record is what's handed to `io.update`, and that a damaged one is left alone.
 - That the record survives a kill, a power cut, a failing disk and two commands at once.
 
-A slow model, with its own calendar, checks what the whole command prints and saves for 400 generated families. They have zones on both sides of UTC and off the hour, ratings that vary by weekday, clocks that go forward and back, and searches of up to three days. They cancel calls and plan them again, and change their ratings between planning and recording. A search of 366 days, for 20 households with 5,000 past calls, takes about 4 seconds.
+A slow model, with its own calendar, checks what the whole command prints and saves for 700 generated families, 300 of which have `on` and `away` lines. They have zones on both sides of UTC and off the hour, ratings that vary by weekday, clocks that go forward and back, and searches of up to three days. They cancel calls and plan them again, and change their ratings between planning and recording. A search of 366 days, for 20 households with 5,000 past calls, takes about 4 seconds. Giving each household 900 `on` and `away` lines, some of them centuries long, adds less than a tenth of a second.

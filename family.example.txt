@@ -4,6 +4,8 @@
 #   change DATE TIME OFFSET   when its clocks reach this time, they move to this offset
 #   through DATE              the changes are all listed up to this day, so don't plan past it
 #   hours DAYS FROM-TO POINTS what a call costs it then, or `impossible`
+#   on DATES FROM-TO POINTS   the same, for a date or a range such as 2027-07-01..2027-08-31
+#   away DATES                it can't come on those dates, and a plan may go ahead without it
 #
 # Here 0 is easy, 1 is a nuisance, 2 is awkward and 3 hurts. An hour that isn't rated is impossible.
 
