@@ -1,7 +1,7 @@
 # Notes
 
 ## Open questions about the spec
-None.
+- May `--extra` spare a household by leaving apart a pair that has gone longer without speaking? Its ticket ranks the plans within the allowance by points and time alone, and doesn't mention rule 6. Rule 6 is kept, so the allowance only chooses among the linked calls that do best at bringing pairs together.
 
 ## Rules that must always hold
 1. Nobody is invited to a call if any minute of it falls when they're away, or in an hour that's impossible for them on that date, by their own clock.
@@ -9,12 +9,17 @@ None.
 3. A household is left out of a plan only if it's away for some of the search and couldn't have come to a call at any minute of it, and the invitation then names it. For all the others, there's one call whenever an hour suits them all, and otherwise two linked calls that reach them between them.
 4. Points are whole numbers. Nobody is charged twice for a call, or for a call that they didn't attend.
 5. Among otherwise equal times, the household that has borne the most is spared.
-6. When the family has to split, the households that have gone longest without speaking are brought together first.
+6. When the family has to split, the households that have gone longest without speaking are brought together first, whatever `--extra` allows.
 7. The record is never lost or half saved, even if the power fails or two people run the command at once.
 8. A family with no `on` or `away` lines gets the answers that it got before those lines existed, and its record still opens.
+9. With `--extra N`, a plan never costs the family more than N points above the one that it would have had without the option. Two linked calls share one allowance.
+10. Paying more never puts more points on a household that has borne more than all the others in the plan.
+11. Without `--extra`, or with `--extra 0`, every answer is what it was before the option existed.
 
 ## Other rules
-- The points that households have borne only break ties. If one hour is always the cheapest, the same household keeps taking it.
+- Without `--extra`, the points that households have borne only break ties. If one hour is always the cheapest, the same household keeps taking it.
+- `--extra` may spend its whole allowance to save one point for the household that has borne the most, and all of it may fall on the one that has borne the next most.
+- If all the households in a plan have borne the same, as at the first call, `--extra` changes nothing.
 - An `on` or `away` line covers an hour that the clocks show twice both times.
 - `on` and `away` lines may name any date from the year 0000 to 9999. Hundreds of them, or a range of centuries, hardly slow `plan`.
 - The minutes of a search are those at which a call could start. A household whose trip begins just after the last of them isn't excused, even if that rules out its only hour.
