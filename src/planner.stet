@@ -7,6 +7,9 @@ import ./records { Record }
 
 pub type Days = Int where 1 <= it <= 366
 
+// How many more points the family will pay in total, to spare those who have borne the most.
+pub type Extra = Int where 0 <= it <= 1_000_000
+
 // A time for a call. Every household that has a cost for it would be invited.
 pub data Slot { start: Start, costs: List<Points?> }
 
@@ -18,6 +21,8 @@ pub data Pair { a: Size, b: Size, last_spoke: Start? }
 // What a plan asks of the family. The lesser of two is the better: first by the total of its
 // points, and then by the points that fall on those who have borne the most, the next most and
 // so on. Households that have borne the same count together, so their order doesn't matter.
+// A total that's within the budget counts as the whole budget, so only the sparing decides among
+// such plans. With a budget of 0, every point counts.
 type Burden = (Int, List<Int>)
 
 // How two linked calls rank. The lesser of two scores is the better. It begins with the urgency of
@@ -39,6 +44,14 @@ pub fn Plan.calls(self) -> List<Slot> {
   match self {
     :single(call) => [call]
     :linked(first, second) => [first, second]
+  }
+}
+
+// What the plan costs the whole family, over all its calls.
+fn Plan.total(self) -> Int {
+  match self {
+    :single(call) => call.charges().sum()
+    :linked(first, second) => first.charges().sum() + second.charges().sum()
   }
 }
 
@@ -156,16 +169,25 @@ spec fn share(charges: [Int], borne: [Int], level: Int) -> Int {
     .sum(each => if borne[each] == level { charges.get(each) else 0 } else { 0 })
 }
 
-// The first charges come to less than the second. Or they come to the same, and put less on some
-// households that have borne alike, and the same on each group that has borne more than those.
-spec fn is_fairer(these: [Int], those: [Int], borne: [Int]) -> Bool {
-  opaque
-  these.sum() < those.sum()
-    or these.sum() == those.sum() and any level in borne {
-      share(these, borne, level) < share(those, borne, level) and every higher in borne {
-        if higher > level { share(these, borne, higher) == share(those, borne, higher) }
-      }
+// The first charges put less than the second on some households that have borne alike, and the
+// same on each group that has borne more than those.
+spec fn spares_more(these: [Int], those: [Int], borne: [Int]) -> Bool {
+  any level in borne {
+    share(these, borne, level) < share(those, borne, level) and every higher in borne {
+      if higher > level { share(these, borne, higher) == share(those, borne, higher) }
     }
+  }
+}
+
+// If both are within the budget, or they come to the same, the fairer charges are those that spare
+// more. Otherwise they're those that come to less.
+spec fn is_fairer(these: [Int], those: [Int], borne: [Int], budget: Int) -> Bool {
+  opaque
+  if (these.sum() <= budget and those.sum() <= budget) or these.sum() == those.sum() {
+    spares_more(these, those, borne)
+  } else {
+    these.sum() < those.sum()
+  }
 }
 
 fn charged_at_level(charges: [Int], borne: [Int], level: Int) -> Int {
@@ -191,18 +213,18 @@ fn levels_of(borne: [Int]) -> List<Int> {
   borne.sorted().reversed()
 }
 
-fn burden(charges: [Int], borne: [Int]) -> Burden {
+fn burden(charges: [Int], borne: [Int], budget: Int) -> Burden {
   require charges.size == borne.size
 
-  claim result.0 == charges.sum() and result.1.size == borne.size
+  claim result.0 == max(charges.sum(), budget) and result.1.size == borne.size
   claim every top in 0..borne.size {
     if has_borne_most(borne, top) { result.1[0] == charges[top] }
   }
 
-  claim is_burden_of(result, charges, borne, levels_of(borne))
+  claim is_burden_of(result, charges, borne, budget, levels_of(borne))
 
   levels = levels_of(borne)
-  (charges.sum(), levels.map(level => charged_at_level(charges, borne, level)))
+  (max(charges.sum(), budget), levels.map(level => charged_at_level(charges, borne, level)))
 }
 
 fn Slot.charges(self) -> List<Int> {
@@ -214,19 +236,19 @@ fn Slot.charges(self) -> List<Int> {
 }
 
 // The other call isn't fairer than the chosen one, and if it's earlier then it's less fair.
-spec fn is_preferred(chosen: Slot, other: Slot, borne: [Int]) -> Bool {
-  not is_fairer(other.charges(), chosen.charges(), borne)
-    and (chosen.start <= other.start or is_fairer(chosen.charges(), other.charges(), borne))
+spec fn is_preferred(chosen: Slot, other: Slot, borne: [Int], budget: Int) -> Bool {
+  not is_fairer(other.charges(), chosen.charges(), borne, budget)
+    and (chosen.start <= other.start or is_fairer(chosen.charges(), other.charges(), borne, budget))
 }
 
 // Of equally good slots, this returns the first.
-fn best_single(slots: [Slot], borne: [Int]) -> Slot? {
+fn best_single(slots: [Slot], borne: [Int], budget: Int) -> Slot? {
   require slots.all(slot => slot.costs.size == borne.size)
   proved require are_in_order(slots)
 
   claim (result is none) == not slots.any(slot => slot.invites_everyone())
   claim if result is some(chosen) { slots.has(chosen) and chosen.invites_everyone() }
-  claim if result is some(chosen) {
+  claim if budget == 0 and result is some(chosen) {
     every slot in slots {
       if slot.invites_everyone() { is_as_fair(chosen.charges(), slot.charges(), borne) }
     }
@@ -234,12 +256,12 @@ fn best_single(slots: [Slot], borne: [Int]) -> Slot? {
 
   claim if result is some(chosen) {
     every slot in slots {
-      if slot.invites_everyone() { is_preferred(chosen, slot, borne) }
+      if slot.invites_everyone() { is_preferred(chosen, slot, borne, budget) }
     }
   }
 
   candidates = slots.filter(slot => slot.invites_everyone())
-  best = try candidates.find_min_by(slot => burden(slot.charges(), borne))
+  best = try candidates.find_min_by(slot => burden(slot.charges(), borne, budget))
   candidates[best]
 }
 
@@ -323,26 +345,38 @@ spec fn charges_of(calls: Link, family_size: Int) -> [Int] {
 }
 
 // Ending long silences comes first, and fairness decides between calls that do as well at that.
-spec fn is_better(these: Link, those: Link, borne: [Int], waiting: [Pair]) -> Bool {
+spec fn is_better(these: Link, those: Link, borne: [Int], budget: Int, waiting: [Pair]) -> Bool {
   opaque
   ours = silences_left(these, waiting)
   theirs = silences_left(those, waiting)
   ends_longer_silences(ours, theirs)
     or (not ends_longer_silences(theirs, ours)
-      and is_fairer(charges_of(these, borne.size), charges_of(those, borne.size), borne))
+      and is_fairer(charges_of(these, borne.size), charges_of(those, borne.size), borne, budget))
 }
 
 // The other calls aren't better than the chosen ones, and if they're earlier then they're worse.
-spec fn are_preferred(chosen: Link, other: Link, borne: [Int], waiting: [Pair]) -> Bool {
-  not is_better(other, chosen, borne, waiting)
+spec fn are_preferred(
+  chosen: Link,
+  other: Link,
+  borne: [Int],
+  budget: Int,
+  waiting: [Pair],
+) -> Bool {
+  not is_better(other, chosen, borne, budget, waiting)
     and ((chosen.0.start, chosen.1.start) <= (other.0.start, other.1.start)
-      or is_better(chosen, other, borne, waiting))
+      or is_better(chosen, other, borne, budget, waiting))
 }
 
 // Nobody is passed over for a pair that spoke more recently: if other calls would have brought a
 // pair together, they'd have parted one that has been silent for at least as long.
-pub proof fn no_pair_is_passed_over(chosen: Link, other: Link, borne: [Int], waiting: [Pair]) {
-  require are_longest_first(waiting), are_preferred(chosen, other, borne, waiting)
+pub proof fn no_pair_is_passed_over(
+  chosen: Link,
+  other: Link,
+  borne: [Int],
+  budget: Int,
+  waiting: [Pair],
+) {
+  require are_longest_first(waiting), are_preferred(chosen, other, borne, budget, waiting)
 
   claim every pair in waiting {
     if meet(other, pair) and not meet(chosen, pair) {
@@ -363,12 +397,12 @@ pub proof fn no_pair_is_passed_over(chosen: Link, other: Link, borne: [Int], wai
   }
 }
 
-fn linked_score(first: Slot, second: Slot, borne: [Int], waiting: [Pair]) -> Score {
-  claim is_score_of(result, (first, second), borne, waiting, levels_of(borne))
+fn linked_score(first: Slot, second: Slot, borne: [Int], budget: Int, waiting: [Pair]) -> Score {
+  claim is_score_of(result, (first, second), borne, budget, waiting, levels_of(borne))
 
   apart = waiting.filter(pair => not first.joins(pair) and not second.joins(pair))
   charges = List.filled_by(borne.size, each => Int(first.charge(each)) + second.charge(each))
-  (apart.map(pair => pair.urgency()), burden(charges, borne))
+  (apart.map(pair => pair.urgency()), burden(charges, borne, budget))
 }
 
 // Returns the first of the candidates with the least score. This is `min_by`, which the prover
@@ -377,6 +411,7 @@ fn best_candidate(
   slots: [Slot],
   candidates: [(Size, Size)],
   borne: [Int],
+  budget: Int,
   waiting: [Pair],
 ) -> Size? {
   proved require are_longest_first(waiting)
@@ -386,38 +421,39 @@ fn best_candidate(
   claim if result is some(best) {
     best < candidates.size and every at, other in candidates {
       spec (ours, theirs) = (calls_at(slots, candidates[best]), calls_at(slots, other))
-      not is_better(theirs, ours, borne, waiting)
-        and (best <= at or is_better(ours, theirs, borne, waiting))
+      not is_better(theirs, ours, borne, budget, waiting)
+        and (best <= at or is_better(ours, theirs, borne, budget, waiting))
     }
   }
 
   (first, second) = try candidates.first()
-  var best: Size = 0, least = linked_score(slots[first], slots[second], borne, waiting)
+  var best: Size = 0, least = linked_score(slots[first], slots[second], borne, budget, waiting)
   spec levels = levels_of(borne)
   for at, (a, b) in candidates {
     invariant best < candidates.size and best <= at
     invariant every i in 0..at {
-      linked_score(slots[candidates[i].0], slots[candidates[i].1], borne, waiting) returns _
+      linked_score(slots[candidates[i].0], slots[candidates[i].1], borne, budget, waiting) returns _
     }
 
     invariant every i in 0..at {
       spec (ours, theirs) = (calls_at(slots, candidates[best]), calls_at(slots, candidates[i]))
-      not is_better(theirs, ours, borne, waiting)
-        and (best <= i or is_better(ours, theirs, borne, waiting))
+      not is_better(theirs, ours, borne, budget, waiting)
+        and (best <= i or is_better(ours, theirs, borne, budget, waiting))
     }
 
-    score = linked_score(slots[a], slots[b], borne, waiting)
+    score = linked_score(slots[a], slots[b], borne, budget, waiting)
     spec (new, was) = (calls_at(slots, candidates[at]), calls_at(slots, candidates[best]))
-    proof lesser_score_is_better(score, least, new, was, borne, waiting, levels)
+    proof lesser_score_is_better(score, least, new, was, borne, budget, waiting, levels)
     prove every i in 0..at {
       if score < least {
         spec other = calls_at(slots, candidates[i])
-        is_better(new, other, borne, waiting) and not is_better(other, new, borne, waiting)
+        is_better(new, other, borne, budget, waiting)
+          and not is_better(other, new, borne, budget, waiting)
       }
     } by {
       other = calls_at(slots, candidates[i])
-      theirs = linked_score(other.0, other.1, borne, waiting)
-      new_best_beats_all(score, least, theirs, new, was, other, borne, waiting, levels)
+      theirs = linked_score(other.0, other.1, borne, budget, waiting)
+      new_best_beats_all(score, least, theirs, new, was, other, borne, budget, waiting, levels)
     }
 
     if score < least { (best, least) = (at, score) }
@@ -427,7 +463,7 @@ fn best_candidate(
 }
 
 // Of equally good plans, this returns the one whose first call is earliest, and then its second.
-fn best_linked(slots: [Slot], borne: [Int], waiting: [Pair]) -> Plan? {
+fn best_linked(slots: [Slot], borne: [Int], budget: Int, waiting: [Pair]) -> Plan? {
   proved require are_in_order(slots) and are_longest_first(waiting)
 
   claim every first in slots {
@@ -440,7 +476,7 @@ fn best_linked(slots: [Slot], borne: [Int], waiting: [Pair]) -> Plan? {
     every first in slots {
       every second in slots {
         if could_link(first, second) {
-          are_preferred((early, late), (first, second), borne, waiting)
+          are_preferred((early, late), (first, second), borne, budget, waiting)
         }
       }
     }
@@ -455,7 +491,7 @@ fn best_linked(slots: [Slot], borne: [Int], waiting: [Pair]) -> Plan? {
   }
 
   candidates = linkable(slots)
-  (early, late) = candidates[try best_candidate(slots, candidates, borne, waiting)]
+  (early, late) = candidates[try best_candidate(slots, candidates, borne, budget, waiting)]
   :linked(slots[early], slots[late])
 }
 
@@ -497,8 +533,9 @@ pub spec fn is_valid(plan: Plan, family: [Household]) -> Bool {
   }
 }
 
-// Returns none if no plan that starts in these days can reach everyone.
-pub fn choose(family: [Household], record: Record, from: Instant, days: Days) -> Plan? {
+// Returns the best plan, if the family is as happy with any total up to the budget. It's none if no
+// plan that starts in these days can reach everyone.
+fn best_plan(family: [Household], record: Record, from: Instant, days: Days, budget: Int) -> Plan? {
   claim if result is some(plan) {
     every call in plan.calls() {
       is_priced_right(family, call) and from <= call.start < from + days * clocks.minutes_per_day
@@ -549,8 +586,9 @@ pub fn choose(family: [Household], record: Record, from: Instant, days: Days) ->
     }
   }
 
-  // No other hour that suits everyone is cheaper, or as cheap and kinder to who has borne the most.
-  claim if result is some(:single(call)) {
+  // With no budget, no other hour that suits everyone is cheaper, or as cheap and kinder to who has
+  // borne the most.
+  claim if budget == 0 and result is some(:single(call)) {
     every start in from..from + days * clocks.minutes_per_day {
       if is_on_the_hour(family, start) and slot_at(family, start).invites_everyone() {
         is_as_fair(call.charges(), slot_at(family, start).charges(), borne_by(family, record))
@@ -562,7 +600,7 @@ pub fn choose(family: [Household], record: Record, from: Instant, days: Days) ->
   claim if result is some(:single(call)) {
     every start in from..from + days * clocks.minutes_per_day {
       if is_on_the_hour(family, start) and slot_at(family, start).invites_everyone() {
-        is_preferred(call, slot_at(family, start), borne_by(family, record))
+        is_preferred(call, slot_at(family, start), borne_by(family, record), budget)
       }
     }
   }
@@ -575,7 +613,13 @@ pub fn choose(family: [Household], record: Record, from: Instant, days: Days) ->
         if is_on_the_hour(family, early)
             and is_on_the_hour(family, late)
             and could_link(other.0, other.1) {
-          are_preferred((first, second), other, borne_by(family, record), pairs(family, record))
+          are_preferred(
+            (first, second),
+            other,
+            borne_by(family, record),
+            budget,
+            pairs(family, record),
+          )
         }
       }
     }
@@ -583,10 +627,12 @@ pub fn choose(family: [Household], record: Record, from: Instant, days: Days) ->
 
   slots = slots_in(family, from, days)
   borne = borne_by(family, record)
-  if best_single(slots, borne) is some(call) {
+  if best_single(slots, borne, budget) is some(call) {
     // The call is as fair as any slot, and every hour that the claims speak of has a slot.
     prove every start in from..from + days * clocks.minutes_per_day {
-      if is_on_the_hour(family, start) and slot_at(family, start).invites_everyone() {
+      if budget == 0
+          and is_on_the_hour(family, start)
+          and slot_at(family, start).invites_everyone() {
         is_as_fair(call.charges(), slot_at(family, start).charges(), borne)
       }
     }
@@ -594,5 +640,19 @@ pub fn choose(family: [Household], record: Record, from: Instant, days: Days) ->
     return :single(call)
   }
 
-  best_linked(slots, borne, pairs(family, record))
+  best_linked(slots, borne, budget, pairs(family, record))
+}
+
+// Returns the plan that best spares those who have borne the most, for at most `extra` points more
+// than the usual plan. It's none if no plan that starts in these days can reach everyone.
+pub fn choose(
+  family: [Household],
+  record: Record,
+  from: Instant,
+  days: Days,
+  extra: Extra = 0,
+) -> Plan? {
+  usual = try best_plan(family, record, from, days, budget: 0)
+  if extra == 0 { return usual }
+  best_plan(family, record, from, days, budget: usual.total() + extra)
 }

@@ -25,8 +25,8 @@ fn having_borne(totals: [(Text, Points)]) -> Record {
 }
 
 // Plans for one day, and returns the time of each call in UTC.
-fn chosen_times(family: [Household], record: Record) -> List<Text> {
-  plan = choose(family, record, at("2027-01-09 00:00"), 1) else return []
+fn chosen_times(family: [Household], record: Record, extra: Extra = 0) -> List<Text> {
+  plan = choose(family, record, at("2027-01-09 00:00"), 1, extra) else return []
   plan.calls().map(call => clocks.time_text(call.start))
 }
 
@@ -116,6 +116,50 @@ test "linked calls spare the household that has borne the most" {
   family = family_of(["1-2 0,5-6 2,6-7 0", "1-2 0", "5-6 0,6-7 2"])
   expect chosen_times(family, having_borne([("a", 1)])) == ["01:00", "06:00"]
   expect chosen_times(family, having_borne([("c", 1)])) == ["01:00", "05:00"]
+}
+
+test "an allowance spares the household that has borne the most, and may be spent exactly" {
+  family = family_of(["6-7 2,7-8 1,8-9 0", "6-7 1,7-8 4,8-9 7"])
+  (extra, time) = each((0, "06:00"), (1, "06:00"), (2, "07:00"), (3, "07:00"), (4, "08:00"))
+  expect chosen_times(family, having_borne([("a", 1)]), extra) == [time]
+}
+
+test "an allowance spares the next household, and then takes the earliest time" {
+  family = family_of(["6-9 1", "6-7 1,7-9 0", "6-7 0,7-9 3"])
+  expect chosen_times(family, having_borne([("a", 9), ("b", 2)]), extra: 2) == ["07:00"]
+}
+
+test "an allowance isn't spent if that spares nobody who has borne more" {
+  family = family_of(["6-8 1", "6-7 3,7-8 0", "6-7 0,7-8 2"])
+  record = each(Record(), having_borne([("a", 9)]), having_borne([("b", 4), ("c", 4)]))
+  expect chosen_times(family, record, extra: 1_000_000) == ["07:00"]
+}
+
+test "an allowance doesn't split a family that one call can reach" {
+  family = family_of(["3-4 9,8-9 0,12-13 0", "3-4 9,8-9 0", "3-4 9,12-13 0"])
+  expect chosen_times(family, having_borne([("a", 9)]), extra: 1_000_000) == ["03:00"]
+}
+
+test "linked calls share one allowance" {
+  // Sparing a costs the family 1 more on the first call, and 2 more on the second.
+  family = family_of(["1-2 1,2-3 0,5-6 2,6-7 0", "1-2 0,2-3 2", "5-6 0,6-7 4"])
+  record = having_borne([("a", 1)])
+  expect chosen_times(family, record, extra: 0) == ["01:00", "05:00"]
+  expect chosen_times(family, record, extra: 1) == ["02:00", "05:00"]
+  expect chosen_times(family, record, extra: 2) == ["01:00", "06:00"]
+  expect chosen_times(family, record, extra: 3) == ["02:00", "06:00"]
+}
+
+test "an allowance doesn't part the pair that has waited longest" {
+  // Only b and c have never spoken. Calls at 01:00 and 02:00 would be free, but leave them apart.
+  family = family_of(["1-3 0", "1-2 0,3-4 5,4-5 4", "2-3 0,3-4 5,4-5 8"])
+  var record = Record()
+  record.add_past(100, [("a", 0), ("b", 9)])
+  record.add_past(200, [("a", 0), ("c", 0)])
+
+  // The allowance is on top of the 10 points that it takes to bring them together.
+  expect chosen_times(family, record, extra: each(0, 1)) == ["01:00", "03:00"]
+  expect chosen_times(family, record, extra: each(2, 1_000_000)) == ["01:00", "04:00"]
 }
 
 // Whether a household with these lines is excused from a search of 24 hours. It keeps UTC.

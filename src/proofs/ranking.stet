@@ -7,8 +7,14 @@ spec fn are_levels(levels: [Int], borne: [Int]) -> Bool {
     and (every level in borne { levels.has(level) })
 }
 
-spec fn is_burden_of(burden: Burden, charges: [Int], borne: [Int], levels: [Int]) -> Bool {
-  burden.0 == charges.sum()
+spec fn is_burden_of(
+  burden: Burden,
+  charges: [Int],
+  borne: [Int],
+  budget: Int,
+  levels: [Int],
+) -> Bool {
+  burden.0 == max(charges.sum(), budget)
     and burden.1.size == levels.size
     and every index, level in levels { burden.1[index] == share(charges, borne, level) }
 }
@@ -19,14 +25,16 @@ proof fn lesser_burden_is_fairer(
   these: [Int],
   those: [Int],
   borne: [Int],
+  budget: Int,
   levels: [Int],
 ) {
-  about is_burden_of(a, these, borne, levels), is_burden_of(b, those, borne, levels)
+  about is_burden_of(a, these, borne, budget, levels), is_burden_of(b, those, borne, budget, levels)
 
   require are_levels(levels, borne)
-  require is_burden_of(a, these, borne, levels), is_burden_of(b, those, borne, levels)
+  require is_burden_of(a, these, borne, budget, levels),
+    is_burden_of(b, those, borne, budget, levels)
 
-  claim (a < b) == is_fairer(these, those, borne)
+  claim (a < b) == is_fairer(these, those, borne, budget)
 }
 
 spec fn are_negated(urgencies: [Int], silences: [Int]) -> Bool {
@@ -39,12 +47,13 @@ spec fn is_score_of(
   score: Score,
   calls: Link,
   borne: [Int],
+  budget: Int,
   waiting: [Pair],
   levels: [Int],
 ) -> Bool {
   opaque
   are_negated(score.0, silences_left(calls, waiting))
-    and is_burden_of(score.1, charges_of(calls, borne.size), borne, levels)
+    and is_burden_of(score.1, charges_of(calls, borne.size), borne, budget, levels)
 }
 
 proof fn lesser_urgencies_end_longer_silences(
@@ -77,14 +86,15 @@ proof fn lesser_score_is_better(
   these: Link,
   those: Link,
   borne: [Int],
+  budget: Int,
   waiting: [Pair],
   levels: [Int],
 ) {
   require are_levels(levels, borne), are_longest_first(waiting)
-  require is_score_of(a, these, borne, waiting, levels),
-    is_score_of(b, those, borne, waiting, levels)
+  require is_score_of(a, these, borne, budget, waiting, levels),
+    is_score_of(b, those, borne, budget, waiting, levels)
 
-  claim (a < b) == is_better(these, those, borne, waiting)
+  claim (a < b) == is_better(these, those, borne, budget, waiting)
 
   ours = silences_left(these, waiting)
   theirs = silences_left(those, waiting)
@@ -116,20 +126,22 @@ proof fn new_best_beats_all(
   best: Link,
   other: Link,
   borne: [Int],
+  budget: Int,
   waiting: [Pair],
   levels: [Int],
 ) {
   require are_levels(levels, borne), are_longest_first(waiting)
-  require is_score_of(a, new, borne, waiting, levels)
-  require is_score_of(b, best, borne, waiting, levels)
-  require is_score_of(c, other, borne, waiting, levels)
-  require a < b, not is_better(other, best, borne, waiting)
+  require is_score_of(a, new, borne, budget, waiting, levels)
+  require is_score_of(b, best, borne, budget, waiting, levels)
+  require is_score_of(c, other, borne, budget, waiting, levels)
+  require a < b, not is_better(other, best, borne, budget, waiting)
 
-  claim is_better(new, other, borne, waiting) and not is_better(other, new, borne, waiting)
+  claim is_better(new, other, borne, budget, waiting)
+    and not is_better(other, new, borne, budget, waiting)
 
   scores_are_ordered(a, b, c)
-  lesser_score_is_better(c, b, other, best, borne, waiting, levels)
-  lesser_score_is_better(a, c, new, other, borne, waiting, levels)
+  lesser_score_is_better(c, b, other, best, borne, budget, waiting, levels)
+  lesser_score_is_better(a, c, new, other, borne, budget, waiting, levels)
 }
 
 spec fn calls_at(slots: [Slot], positions: (Size, Size)) -> Link {
