@@ -1,7 +1,7 @@
 // What each command does to the record, and what it tells the user.
 import ./clocks { Instant, Minute }
 import ./households { Household, Id, Points, Start }
-import ./planner { Days, Slot }
+import ./planner { Days, Extra, Slot }
 import ./records { Call, Names, Record }
 import ./reports
 
@@ -168,6 +168,7 @@ pub fn plan(
   now: Moment,
   first_day: Instant?,
   days: Days,
+  extra: Extra,
 ) -> Text {
   proved require households.have_distinct_ids(family)
 
@@ -179,7 +180,7 @@ pub fn plan(
 
   claim if succeeds {
     spec start = search_start(first_day, now)
-    planner.choose(roll_call(family, start, days).0, old record, start, days) is some(chosen)
+    planner.choose(roll_call(family, start, days).0, old record, start, days, extra) is some(chosen)
       and record.calls[before.size..].size == chosen.calls().size
       and every index, call in record.calls[before.size..] {
         call.start == chosen.calls()[index].start
@@ -256,7 +257,8 @@ pub fn plan(
       and search_start(first_day, now) returns start
       and (every each in family { each.knows_times(start, start + days * 24 * 60 + 59) })
       and roll_call(family, start, days).0.size >= 2
-      and planner.choose(roll_call(family, start, days).0, old record, start, days) is not none)
+      and planner.choose(roll_call(family, start, days).0, old record, start, days, extra)
+        is not none)
   claim if fails { identical(record, old record) }
 
   // Until an open call is settled, we don't know who has borne the most.
@@ -278,7 +280,7 @@ pub fn plan(
     fail Refused { message: "too many households are away in the {period}: {excused.join(", ")}" }
   }
 
-  chosen = planner.choose(present, record, from, days) else fail Refused {
+  chosen = planner.choose(present, record, from, days, extra) else fail Refused {
     message: "no call can reach everyone in the {period}; see `turns hours DATE`",
   }
 

@@ -29,8 +29,9 @@ type Command =
   | hours(date: time.Date)  // show what each hour of a UTC day would cost each household
 
 data PlanOptions {
-  from: time.Date?,        // the first UTC day to look at (default: 24 hours from now)
-  days: planner.Days = 7,  // how many days to look at
+  from: time.Date?,          // the first UTC day to look at (default: 24 hours from now)
+  days: planner.Days = 7,    // how many days to look at
+  extra: planner.Extra = 0,  // pay up to N more points, to spare those who have borne the most
 }
 
 data SettleOptions {
@@ -132,7 +133,7 @@ fn run(options: Options) -> Text {
     :plan(search) => {
       first_day: Instant? = if search.from is some(date) { start_of(date) } else { none }
       change_record(path, (edit record) => {
-        commands.plan(edit record, family, moment, first_day, search.days)
+        commands.plan(edit record, family, moment, first_day, search.days, search.extra)
       })
     }
     :invite => commands.invite(read_record(path), family)

@@ -2,6 +2,7 @@
 """Runs each command of $PROGRAM on a large family with a long record, over the longest search."""
 import json
 import os
+import re
 import subprocess
 
 NAMES = [f"home{number}" for number in range(20)]
@@ -35,3 +36,7 @@ turns("record", str(PAST_CALLS + 1), *NAMES, "--now", "2029-01-01T00:00:00Z")
 turns("cancel", str(PAST_CALLS + 2))
 assert turns("status").replace(",", "").count(f"{PAST_CALLS + 1}000000 points") == len(NAMES)
 assert NAMES[-1] in turns("hours", "2027-01-09")
+
+# All have borne the same, so the largest allowance searches again and finds the same two times.
+again = turns("plan", "--days", "366", "--extra", "1000000", "--now", "2027-01-07T00:00:00Z")
+assert re.findall("from .* UTC", again) == re.findall("from .* UTC", invitation)
