@@ -821,10 +821,31 @@ test "the command agrees with the model when households mark dates and go away" 
   expect kinds.filter(kind => seen.count(each => each == kind) < 20) == []
 }
 
-// `stet test --for` keeps trying new families here.
-test "the command agrees with the model on any seed" (seed: u32, has_dates: Bool) with scenarios {
+test "the command agrees with the model when the family pays more" with scenarios {
   set_time_limit(120s)
-  with_example(() => { _ = model.compare_with_model(seed, has_dates) })
+  var seen = List<Text>()
+  with_example(() => {
+    for seed in 0..300 {
+      seen.append(model.compare_with_model(seed, has_dates: seed % 2 == 0, has_extra: true))
+    }
+  })
+
+  kinds = [
+    "1 calls, for all of the allowance",
+    "1 calls, for some of the allowance",
+    "2 calls, for all of the allowance",
+    "2 calls, for some of the allowance",
+    "paid more, without someone",
+  ]
+
+  expect kinds.filter(kind => seen.count(each => each == kind) < 10) == []
+}
+
+// `stet test --for` keeps trying new families here.
+test "the command agrees with the model on any seed" (seed: u32, has_dates: Bool, has_extra: Bool)
+    with scenarios {
+  set_time_limit(120s)
+  with_example(() => { _ = model.compare_with_model(seed, has_dates, has_extra) })
 }
 
 table Writer | arguments: Str {

@@ -190,35 +190,38 @@ fn allowed_plans(options: [Option]) -> List<List<Option>> {
   plans
 }
 
-// Lists what matters about a plan, most important first. Less is better.
-fn demerits(plan: [Option], borne: [Int], last_spoke: Map<(Int, Int), Int>) -> List<Int> {
-  // The pairs left apart are counted for each time at which some pair last spoke, never first.
+// Counts the pairs left apart for each time at which some pair last spoke, never first.
+fn pairs_apart(plan: [Option], last_spoke: Map<(Int, Int), Int>) -> List<Int> {
   var apart = List<Int>()
   for (a, b), spoke in last_spoke {
     meet = plan.any(call => call.points[a] is not none and call.points[b] is not none)
     if not meet { apart.push(spoke) }
   }
 
-  var found = last_spoke.values().sorted().map(spoke => apart.count(each => each == spoke))
+  last_spoke.values().sorted().map(spoke => apart.count(each => each == spoke))
+}
 
-  // Then comes the total, and then what falls on those who have borne at least each amount.
+fn total(plan: [Option]) -> Int { plan.sum(call => call.points.sum(points => points else 0)) }
+
+// Lists what falls on those who have borne at least each amount, most first.
+fn loads(plan: [Option], borne: [Int]) -> List<Int> {
   charges = List.filled_by(borne.size, i => plan.sum(call => call.points[i] else 0))
-  found.push(charges.sum())
-  for amount in borne.sorted().reversed() {
-    found.push(
-      List.filled_by(borne.size, i => if borne[i] >= amount { charges[i] } else { 0 }).sum()
-    )
-  }
+  borne.sorted().reversed().map(amount => {
+    List.filled_by(borne.size, i => if borne[i] >= amount { charges[i] } else { 0 }).sum()
+  })
+}
 
-  found
+// Lists what matters about a plan, most important first. Less is better.
+fn demerits(plan: [Option], borne: [Int], last_spoke: Map<(Int, Int), Int>) -> List<Int> {
+  pairs_apart(plan, last_spoke) + [total(plan)] + loads(plan, borne)
 }
 
 // Adds the best plan's calls, if there is one, and returns how many it has.
-fn Family.plan(edit self, from: Int, days: Int) -> Int {
+fn Family.plan(edit self, from: Int, days: Int, extra: Int?) -> Int {
   excused = @homes.filter(home => home.is_excused(from, days)).map(home => home.name)
   var rest = Family { homes: @homes.filter(home => not excused.has(home.name)), calls: @calls }
   if rest.homes.size < 2 { return 0 }
-  count = rest.plan_for_all(from, days)
+  count = rest.plan_for_all(from, days, extra)
   for call in rest.calls.last_items(count) {
     @calls.push(Call { ..call, excused: if excused.is_empty() { none } else { excused } })
   }
@@ -226,7 +229,7 @@ fn Family.plan(edit self, from: Int, days: Int) -> Int {
   count
 }
 
-fn Family.plan_for_all(edit self, from: Int, days: Int) -> Int {
+fn Family.plan_for_all(edit self, from: Int, days: Int, extra: Int?) -> Int {
   borne = @homes.map(home => @borne(home))
   var last_spoke = Map<(Int, Int), Int>()
   for a in 0..@homes.size {
@@ -234,7 +237,18 @@ fn Family.plan_for_all(edit self, from: Int, days: Int) -> Int {
   }
 
   plans = allowed_plans(@options(from, days))
-  best = plans.min_by(plan => demerits(plan, borne, last_spoke)) else return 0
+  usual = plans.min_by(plan => demerits(plan, borne, last_spoke)) else return 0
+  best = if extra is some(allowance) {
+    within = plans.filter(plan => {
+      total(plan) <= total(usual) + allowance
+        and pairs_apart(plan, last_spoke) == pairs_apart(usual, last_spoke)
+    })
+
+    copy within.min_by(plan => loads(plan, borne)) else panic("the usual plan is one of them")
+  } else {
+    usual
+  }
+
   for option in best {
     var invited = Map<Text, Int>()
     for i, home in @homes { invited[home.id()] = option.points[i] else continue }
@@ -343,16 +357,21 @@ fn Family.hours(self, midnight: Int) -> Text {
 
 fn pick(edit rng: random.Rng, choices: [Int]) -> Int { choices[rng.below(choices.size)] }
 
-fn random_rating(edit rng: random.Rng) -> Int? {
-  if rng.chance(0.55) { none } else { rng.below(3) }
+// A flexible household has more possible hours, so that an allowance has more to choose from.
+fn random_rating(edit rng: random.Rng, is_flexible: Bool) -> Int? {
+  if rng.chance(if is_flexible { 0.35 } else { 0.55 }) { none } else { rng.below(3) }
 }
 
 // Most of a household's days are alike, which gives the ties that the preferences have to break.
-fn random_ratings(edit rng: random.Rng) -> List<Int?> {
+fn random_ratings(edit rng: random.Rng, is_flexible: Bool) -> List<Int?> {
   var ratings = List<Int?>()
   for part in 0..56 {
     ratings.push(
-      if part < 8 or rng.chance(0.1) { random_rating(edit rng) } else { ratings[part % 8] }
+      if part < 8 or rng.chance(0.1) {
+        random_rating(edit rng, is_flexible)
+      } else {
+        ratings[part % 8]
+      }
     )
   }
 
@@ -379,7 +398,7 @@ fn random_dated(edit rng: random.Rng, now: Int) -> List<Dated> {
   lines
 }
 
-fn random_home(edit rng: random.Rng, name: Str, first_day: Int) -> Home {
+fn random_home(edit rng: random.Rng, name: Str, first_day: Int, is_flexible: Bool) -> Home {
   var shifts = List<Shift>(), at = first_day
   for _ in 0..rng.below(4) {
     at += 180 + 30 * rng.below(200)
@@ -387,7 +406,7 @@ fn random_home(edit rng: random.Rng, name: Str, first_day: Int) -> Home {
   }
 
   first_offset = pick(edit rng, [-720, -480, -300, -210, -180, 0, 120, 345, 600, 660, 840])
-  Home { name, first_offset, shifts, ratings: random_ratings(edit rng) }
+  Home { name, first_offset, shifts, ratings: random_ratings(edit rng, is_flexible) }
 }
 
 // The model doesn't line up its columns, or leave blank lines.
@@ -455,13 +474,13 @@ fn Family.redraw_dates(edit self, edit rng: random.Rng, now: Int) {
 }
 
 // Has a family of three to five plan six times, and expects the program to print and save what the
-// model does. Only with `has_dates` does it have `on` and `away` lines. Returns a word for each
-// notable thing that happened.
-pub fn compare_with_model(seed: Int, has_dates: Bool) -> List<Text> {
+// model does. Only with `has_dates` does it have `on` and `away` lines, and only with `has_extra`
+// does it use `--extra`. Returns a word for each notable thing that happened.
+pub fn compare_with_model(seed: Int, has_dates: Bool, has_extra: Bool = false) -> List<Text> {
   var rng = random.new(seed), family = Family { homes: [] }, seen = List<Text>()
   var now = (20 + rng.below(75)) * 1440 + rng.below(1440)
   for name in ["Ada", "Bo", "Cy", "Di", "Ed"][..3 + rng.below(3)] {
-    family.homes.push(random_home(edit rng, name, now.round_up(1440)))
+    family.homes.push(random_home(edit rng, name, now.round_up(1440), is_flexible: has_extra))
   }
 
   if has_dates { family.redraw_dates(edit rng, now) }
@@ -478,7 +497,15 @@ pub fn compare_with_model(seed: Int, has_dates: Bool) -> List<Text> {
       from = max(day, now)
     }
 
-    count = family.plan(from, days)
+    var extra: Int? = none
+    if has_extra {
+      allowance = pick(edit rng, [0, 1, 1, 2, 2, 3, 1_000_000])
+      command += " --extra {allowance}"
+      extra = allowance
+      seen.append(family.notable_payments(from, days, allowance))
+    }
+
+    count = family.plan(from, days, extra)
     family.expect_command(command, now, if count == 0 { 1 } else { 0 }, family.invitation())
     seen.push("{count} calls")
     if has_dates { seen.append(family.notable_absences(from, days, count)) }
@@ -486,13 +513,15 @@ pub fn compare_with_model(seed: Int, has_dates: Bool) -> List<Text> {
     // Canceling the calls and asking again gives the same times, under new numbers.
     if rng.chance(0.35) {
       for index in family.calls.size - count..family.calls.size { family.cancel(index, now) }
-      _ = family.plan(from, days)
+      _ = family.plan(from, days, extra)
       family.expect_command(command, now, if count == 0 { 1 } else { 0 }, family.invitation())
     }
 
     // Some households rate their hours afresh before the calls take place.
     for edit home in family.homes {
-      if rng.chance(0.25) { home.ratings = random_ratings(edit rng) }
+      if rng.chance(0.25) {
+        home.ratings = random_ratings(edit rng, is_flexible: has_extra)
+      }
     }
 
     if has_dates { family.redraw_dates(edit rng, now + 1440) }
@@ -531,6 +560,24 @@ fn Family.notable(self, call: Call, from: Int) -> List<Text> {
     }
   }
 
+  seen
+}
+
+// Returns how many calls this allowance would give, and their points in total.
+fn Family.try_plan(self, from: Int, days: Int, extra: Int?) -> (Int, Int) {
+  var trial = copy self
+  count = trial.plan(from, days, extra)
+  (count, trial.calls.last_items(count).sum(call => call.invited.values().sum()))
+}
+
+fn Family.notable_payments(self, from: Int, days: Int, allowance: Int) -> List<Text> {
+  (count, usual) = @try_plan(from, days, none)
+  paid = @try_plan(from, days, allowance).1 - usual
+  if paid == 0 { return [] }
+  var seen: List<Text> = [
+    "{count} calls, for {if paid == allowance { "all" } else { "some" }} of the allowance",
+  ]
+  if @homes.any(home => home.is_excused(from, days)) { seen.push("paid more, without someone") }
   seen
 }
 
