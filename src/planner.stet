@@ -1,5 +1,5 @@
 // Chooses the next call. Lists here have an item for each household, in the family file's order.
-part proofs/ranking
+part proofs/allowance, proofs/ranking
 
 import ./clocks { Instant }
 import ./households { Household, Points, Start }
@@ -47,8 +47,20 @@ pub fn Plan.calls(self) -> List<Slot> {
   }
 }
 
+// What the plan costs each household, over all its calls.
+spec fn Plan.charges(self, family_size: Int) -> [Int] {
+  match self {
+    :single(call) => call.charges()
+    :linked(first, second) => charges_of((first, second), family_size)
+  }
+}
+
 // What the plan costs the whole family, over all its calls.
 fn Plan.total(self) -> Int {
+  claim every family: [Household] {
+    if is_valid(self, family) { result == @charges(family.size).sum() }
+  }
+
   match self {
     :single(call) => call.charges().sum()
     :linked(first, second) => first.charges().sum() + second.charges().sum()
@@ -260,8 +272,19 @@ fn best_single(slots: [Slot], borne: [Int], budget: Int) -> Slot? {
     }
   }
 
+  // The burdens are listed first, as the prover can't follow `find_min_by` with `burden` as its
+  // key.
   candidates = slots.filter(slot => slot.invites_everyone())
-  best = try candidates.find_min_by(slot => burden(slot.charges(), borne, budget))
+  burdens = candidates.map(slot => burden(slot.charges(), borne, budget))
+  best = try burdens.find_min_by(each => each)
+  prove slots.has(candidates[best]) and candidates[best].invites_everyone()
+  prove every other in candidates { is_preferred(candidates[best], other, borne, budget) } by {
+    (ours, theirs) = (candidates[best].charges(), other.charges())
+    (least, rival) = (burden(ours, borne, budget), burden(theirs, borne, budget))
+    lesser_burden_is_fairer(least, rival, ours, theirs, borne, budget, levels_of(borne))
+    lesser_burden_is_fairer(rival, least, theirs, ours, borne, budget, levels_of(borne))
+  }
+
   candidates[best]
 }
 
@@ -643,6 +666,13 @@ fn best_plan(family: [Household], record: Record, from: Instant, days: Days, bud
   best_linked(slots, borne, budget, pairs(family, record))
 }
 
+// These charges put no more than those on a household that has borne more than all the rest.
+spec fn are_no_harder(these: [Int], those: [Int], borne: [Int]) -> Bool {
+  these.size == borne.size and those.size == borne.size and every household in 0..borne.size {
+    if has_borne_most(borne, household) { these[household] <= those[household] }
+  }
+}
+
 // Returns the plan that best spares those who have borne the most, for at most `extra` points more
 // than the usual plan. It's none if no plan that starts in these days can reach everyone.
 pub fn choose(
@@ -652,7 +682,58 @@ pub fn choose(
   days: Days,
   extra: Extra = 0,
 ) -> Plan? {
+  claim if result is some(plan) { is_valid(plan, family) }
+  claim if result is some(plan) {
+    every call in plan.calls() { from <= call.start < from + days * clocks.minutes_per_day }
+  }
+
+  // With no allowance it's the usual plan, and otherwise it's the best for that much more.
+  spec without = best_plan(family, record, from, days, 0)
+  claim if extra == 0 { result == without }
+  claim if extra > 0 and without is some(was) {
+    result == best_plan(family, record, from, days, was.charges(family.size).sum() + extra)
+  }
+
+  // An allowance doesn't change whether there's a plan, or how many calls it has.
+  claim (result is none) == (without is none)
+  claim if result is some(plan) and without is some(was) { plan.calls().size == was.calls().size }
+
+  // It's never overspent, and never costs more to the household that has borne the most.
+  claim if result is some(plan) and without is some(was) {
+    plan.charges(family.size).sum() <= was.charges(family.size).sum() + extra
+  }
+
+  claim if result is some(plan) and without is some(was) {
+    are_no_harder(plan.charges(family.size), was.charges(family.size), borne_by(family, record))
+  }
+
   usual = try best_plan(family, record, from, days, budget: 0)
   if extra == 0 { return usual }
-  best_plan(family, record, from, days, budget: usual.total() + extra)
+  budget = usual.total() + extra
+  chosen = best_plan(family, record, from, days, budget)
+  proof budgets_compare(family, record, from, days, 0, budget)
+  chosen
+}
+
+// Nor does a larger allowance ever cost that household more than a smaller one.
+pub proof fn paying_more_is_no_harder(
+  family: [Household],
+  record: Record,
+  from: Instant,
+  days: Days,
+  less: Extra,
+  more: Extra,
+) {
+  require less <= more
+
+  claim if choose(family, record, from, days, less) returns some(cheap)
+      and choose(family, record, from, days, more) returns some(dear) {
+    are_no_harder(dear.charges(family.size), cheap.charges(family.size), borne_by(family, record))
+  }
+
+  if less > 0
+      and choose(family, record, from, days, more) returns _
+      and best_plan(family, record, from, days, 0) is some(usual) {
+    budgets_compare(family, record, from, days, usual.total() + less, usual.total() + more)
+  }
 }

@@ -1,0 +1,52 @@
+// Why the best plan for a budget keeps within it, and spares the household that has borne the most.
+part of planner
+
+// Charges that are no less fair than some within the budget are within it too, and spare as much.
+proof fn fair_within_budget(chosen: [Int], other: [Int], borne: [Int], budget: Int) {
+  require chosen.size == borne.size, other.size == borne.size
+  require other.sum() <= budget, not is_fairer(other, chosen, borne, budget)
+
+  claim chosen.sum() <= budget and are_no_harder(chosen, other, borne)
+}
+
+// The best plans for two budgets were each other's rivals, so neither beats the other.
+proof fn budgets_compare(
+  family: [Household],
+  record: Record,
+  from: Instant,
+  days: Days,
+  low: Int,
+  high: Int,
+) {
+  claim if best_plan(family, record, from, days, low) returns one
+      and best_plan(family, record, from, days, high) returns other {
+    (one is none) == (other is none)
+      and if one is some(cheap) and other is some(dear) {
+        spec (was, now) = (cheap.charges(family.size), dear.charges(family.size))
+        cheap.calls().size == dear.calls().size
+          and if was.sum() <= high {
+            now.sum() <= high and are_no_harder(now, was, borne_by(family, record))
+          }
+      }
+  }
+
+  if best_plan(family, record, from, days, low) returns some(cheap)
+      and best_plan(family, record, from, days, high) returns some(dear) {
+    (was, now) = (cheap.charges(family.size), dear.charges(family.size))
+    (borne, waiting) = (borne_by(family, record), pairs(family, record))
+    if cheap is :single(call) and dear is :single(rival) {
+      prove slot_at(family, call.start) == call
+      prove is_preferred(rival, call, borne, high)
+    }
+
+    if cheap is :linked(a, b) and dear is :linked(c, d) {
+      prove slot_at(family, a.start) == a and slot_at(family, b.start) == b
+      prove slot_at(family, c.start) == c and slot_at(family, d.start) == d
+      prove are_preferred((a, b), (c, d), borne, low, waiting)
+      prove are_preferred((c, d), (a, b), borne, high, waiting)
+    }
+
+    prove cheap.calls().size == dear.calls().size
+    if was.sum() <= high { fair_within_budget(now, was, borne, high) }
+  }
+}
