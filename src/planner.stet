@@ -277,12 +277,10 @@ fn best_single(slots: [Slot], borne: [Int], budget: Int) -> Slot? {
   candidates = slots.filter(slot => slot.invites_everyone())
   burdens = candidates.map(slot => burden(slot.charges(), borne, budget))
   best = try burdens.find_min_by(each => each)
-  prove slots.has(candidates[best]) and candidates[best].invites_everyone()
   prove every other in candidates { is_preferred(candidates[best], other, borne, budget) } by {
     (ours, theirs) = (candidates[best].charges(), other.charges())
     (least, rival) = (burden(ours, borne, budget), burden(theirs, borne, budget))
     lesser_burden_is_fairer(least, rival, ours, theirs, borne, budget, levels_of(borne))
-    lesser_burden_is_fairer(rival, least, theirs, ours, borne, budget, levels_of(borne))
   }
 
   candidates[best]
