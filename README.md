@@ -40,7 +40,7 @@ No weekday hour suits all four, so this gives two linked calls:
 
 | Command | What it does |
 |-|-|
-| `plan [--from DATE] [--days N]` | Chooses the next call, saves it and prints its invitation. It looks at 7 days, beginning 24 hours from now. A date is a day in UTC. |
+| `plan [--from DATE] [--days N] [--extra N]` | Chooses the next call, saves it and prints its invitation. It looks at 7 days, beginning 24 hours from now. A date is a day in UTC. With `--extra`, it may [pay up to N more points](#paying-more-to-take-turns) to spare those who have borne the most. |
 | `invite` | Prints the invitation again. It never adds a household that has joined or come home since the plan. To include one, cancel and plan again. |
 | `record CALL HOUSEHOLD...` | Records who came. Quote a name that has a space. To change what was recorded, add `--correct`. |
 | `cancel CALL` | Records that a call is off, or that nobody came. |
@@ -75,6 +75,30 @@ If any hour suits everyone, there's one call. Otherwise there are two, which rea
 3. The fewest points for the household that has borne the most, then for the next, and so on.
 4. The earliest time.
 
+### Paying more to take turns
+Past points only break ties, so the cheapest hour can fall on the same household every week. In June, that's Sydney:
+
+    $ tmp/turns plan --calls tmp/june.json --now 2027-06-03T08:00:00Z
+    You're invited to family call 1, for an hour from 2027-06-05 12:00 UTC.
+      Beirut     Saturday 5 June 2027  15:00 (UTC+03:00)  0 points
+      Montreal   Saturday 5 June 2027  08:00 (UTC-04:00)  0 points
+      São Paulo  Saturday 5 June 2027  09:00 (UTC-03:00)  0 points
+      Sydney     Saturday 5 June 2027  22:00 (UTC+10:00)  1 point
+
+The next call would be at 12:00 UTC again. For two more points, it's an hour earlier, and Sydney has a week off:
+
+    $ tmp/turns record 1 Beirut Montreal Sydney --calls tmp/june.json --now 2027-06-05T13:00:00Z > /dev/null
+    $ tmp/turns plan --extra 2 --calls tmp/june.json --now 2027-06-10T08:00:00Z
+    You're invited to family call 2, for an hour from 2027-06-12 11:00 UTC.
+      Beirut     Saturday 12 June 2027  14:00 (UTC+03:00)  0 points
+      Montreal   Saturday 12 June 2027  07:00 (UTC-04:00)  2 points
+      São Paulo  Saturday 12 June 2027  08:00 (UTC-03:00)  1 point
+      Sydney     Saturday 12 June 2027  21:00 (UTC+10:00)  0 points
+
+`--extra N` loosens the second preference: any total will do that's at most N above that of the usual plan, which is the one without the option. The third and fourth then decide. It doesn't change whether there's one call or two. Two linked calls share one allowance, and bringing pairs together still comes first.
+
+N is a whole number from 0 to 1,000,000. It's 0 by default, and isn't remembered for the next plan. Each household is still charged its own rating, and nobody is charged for the allowance.
+
 ### When a household is away
 `plan` excuses a household if it's away for at least one minute of the search, and couldn't come to a call starting at any minute of it. Impossible hours alone never excuse anyone. The plan is chosen as if the excused weren't in the family, and its invitation ends by naming them:
 
@@ -91,10 +115,12 @@ The proofs cover any family and any record. They begin with the households as th
 
 **Proved** of the calls that `plan` adds to the record:
 - Nobody is invited for even a minute when they're away, or that's impossible for them on that date. Every household that can come is invited, with the points that the call costs it, and nobody else is.
-- A household is left out just when it's away for some minute of the search and couldn't come to a call starting at any. Each new call is saved with just those households' names, in the file's order. Without `away` lines, nobody is left out. In the next three points, the family is those who remain.
+- A household is left out just when it's away for some minute of the search and couldn't come to a call starting at any. Each new call is saved with just those households' names, in the file's order. Without `away` lines, nobody is left out. In the next five points, the family is those who remain.
 - There's one call for everyone, or two that reach everyone, have a household in common, don't overlap and start within 24 hours. Each starts in the days that were searched, never in the past, and on the hour for at least one household.
 - Of the times that are on the hour for someone, there's one call whenever one suits everyone, and otherwise two whenever two can be linked.
-- No other allowed plan comes before the chosen one in the four preferences above, whether it has one call or two, and however many households have borne the same. So if other linked calls would have brought a pair together, they'd have parted a pair that has gone at least as long without speaking.
+- No other allowed plan comes before the chosen one in the four preferences above, whether it has one call or two, and however many households have borne the same. With `--extra`, all totals within the allowance count as equal in the second. So with or without it, if other linked calls would have brought a pair together, they'd have parted a pair that has gone at least as long without speaking.
+- With `--extra 0`, it's the usual plan. With `--extra N`, it has as many calls as the usual plan, and costs at most N more points over all of them.
+- If one household has borne more than all the others, it's never given more points than in the usual plan, or than with a smaller allowance.
 - The new calls are open, and the earlier ones are unchanged.
 - It's refused only if a call is open, the first day has passed, the search would begin after 9997, a call at some minute of the search would run past a household's `through` day (even an excused one's), fewer than two households remain, or there's no plan. It's always refused then, and the record is unchanged.
 
@@ -118,10 +144,10 @@ The proofs cover any family and any record. They begin with the households as th
 **Checked on every run:** the family file's ranges, and that a saved record has the right form, with points that are whole numbers in range.
 
 **Only tested:**
-- Reading the clocks, hours and dates from the family file, which names match, and passing the options and the current time to a command.
+- Reading the clocks, hours and dates from the family file, which names match, which values of `--extra` are refused, and passing the options and the current time to a command.
 - All printed text, including the local dates and times in an invitation, and its line that names the excused.
 - That a record from before `away` lines still opens, and that a plan which excuses nobody is saved in the same form.
 - That the changed record is what's handed to `io.update`, and that a damaged one is left alone.
 - That the record survives a kill, a power cut, a failing disk and two commands at once.
 
-A slow model, with its own calendar, checks what the whole command prints and saves for 700 generated families, 300 of which have `on` and `away` lines. They have zones on both sides of UTC and off the hour, ratings that vary by weekday, clocks that go forward and back, and searches of up to three days. They cancel calls and plan them again, and change their ratings between planning and recording. A search of 366 days, for 20 households with 5,000 past calls, takes about 4 seconds. Giving each household 900 `on` and `away` lines, some of them centuries long, adds less than a tenth of a second.
+A slow model, with its own calendar, checks what the whole command prints and saves for 1,000 generated families, 450 of which have `on` and `away` lines, and 300 of which use `--extra`. They have zones on both sides of UTC and off the hour, ratings that vary by weekday, clocks that go forward and back, and searches of up to three days. They cancel calls and plan them again, and change their ratings between planning and recording. A search of 366 days, for 20 households with 5,000 past calls, takes about 4 seconds, and twice as long with `--extra`, which searches twice. Giving each household 900 `on` and `away` lines, some of them centuries long, adds less than a tenth of a second.
