@@ -107,7 +107,11 @@ N is a whole number from 0 to 1,000,000. It's 0 by default, and isn't remembered
 They keep their points, and the times when they last spoke. One that comes anyway is recorded as an uninvited guest. If fewer than two households remain, `plan` refuses.
 
 ## What's proved, and what isn't
-The proofs cover any family and any record. They begin with the households as they were read from the family file, and end with the record that's handed over to be saved. They're about commands that finish, so they don't rule out a panic or running out of memory.
+The proofs cover any family and any record. They have these limits:
+- They cover what a command decides. Reading the files and options, saving the result and printing it are only tested, except where this section says otherwise.
+- They take the family file's word, as it stands when the command runs. If a clock change is missing from it, local times will be wrong, and a call may fall in an impossible hour.
+- They know a household by its name. One that's renamed, even by an accent, starts again with no points and no past calls.
+- They don't rule out a crash or running out of memory.
 
 **Proved** of local time:
 - A clock change takes effect at the minute when the old clocks would have shown its time, and changes nothing earlier. The offset at any minute is that of the latest change.
@@ -115,14 +119,23 @@ The proofs cover any family and any record. They begin with the households as th
 
 **Proved** of the calls that `plan` adds to the record:
 - Nobody is invited for even a minute when they're away, or that's impossible for them on that date. Every household that can come is invited, with the points that the call costs it, and nobody else is.
-- A household is left out just when it's away for some minute of the search and couldn't come to a call starting at any. Each new call is saved with just those households' names, in the file's order. Without `away` lines, nobody is left out. In the next five points, the family is those who remain.
-- There's one call for everyone, or two that reach everyone, have a household in common, don't overlap and start within 24 hours. Each starts in the days that were searched, never in the past, and on the hour for at least one household.
-- Of the times that are on the hour for someone, there's one call whenever one suits everyone, and otherwise two whenever two can be linked.
-- No other allowed plan comes before the chosen one in the four preferences above, whether it has one call or two, and however many households have borne the same. With `--extra`, all totals within the allowance count as equal in the second. So with or without it, if other linked calls would have brought a pair together, they'd have parted a pair that has gone at least as long without speaking.
-- With `--extra 0`, it's the usual plan. With `--extra N`, it has as many calls as the usual plan, and costs at most N more points over all of them.
-- If one household has borne more than all the others, it's never given more points than in the usual plan, or than with a smaller allowance.
+- A household is excused just when it's away for some of the search, and couldn't come to a call at any time in it. Each new call is saved with just those households' names, in the file's order. Without `away` lines, nobody is excused.
 - The new calls are open, and the earlier ones are unchanged.
-- It's refused only if a call is open, the first day has passed, the search would begin after 9997, a call at some minute of the search would run past a household's `through` day (even an excused one's), fewer than two households remain, or there's no plan. It's always refused then, and the record is unchanged.
+
+**Proved** of the times that `plan` chooses, for the households that aren't excused:
+- There's one call for everyone, or two that reach everyone, have a household in common, don't overlap and start within 24 hours. Each starts in the days that were searched, never in the past, and on the hour for at least one household.
+- If a time that's on the hour for someone suits everyone, there's one call. Otherwise there are two, whenever two such times can be linked.
+- No plan with the same number of calls is better by the [four preferences](#how-the-time-is-chosen). With `--extra`, all totals within the allowance count as equal. Households that have borne the same are spared as a group, by the sum of their points.
+- Linked calls only leave a pair apart if joining it is impossible, or would part a pair that has gone at least as long without speaking. `--extra` doesn't change that.
+- With `--extra 0`, it's the usual plan. With `--extra N`, it has as many calls as the usual plan, and costs at most N more points over all of them.
+- If one household has borne more than all the others, `--extra` never gives it more points than the usual plan would, or than a smaller allowance would.
+
+**Proved** of `plan`'s refusals: they leave the record unchanged, and happen just when one of these is true:
+- A call is still open.
+- The `--from` day is over, or the search would begin after the year 9997.
+- A call at some minute of the search would run past a household's `through` day, even an excused one's.
+- Fewer than two households remain once some are excused.
+- Neither one call nor two linked calls can reach them all.
 
 **Proved** of `invite`: it refuses just when no call is open, or when the family file no longer lets one of an open call's guests come, or the call runs past a guest's `through` day.
 
@@ -131,7 +144,7 @@ The proofs cover any family and any record. They begin with the households as th
 **Proved** of attendance and points:
 - A household's total counts each call that it attended once, and no other call. Being invited costs nothing.
 - Recording a call marks just the named households as having come. An invited one is charged the points that were saved with its invitation. An uninvited one is charged what the call costs it by the family file, or its worst weekly rating if that time is impossible. A correction that still names it keeps that charge.
-- A household is never added to a call if it's recorded on another that starts at the same time. So a call that's canceled and planned again isn't charged under both numbers.
+- A household is never added to a call if it's recorded on another that starts at the same time. So a call that's canceled and planned again for the same time isn't charged under both numbers. If its time moves, the two count as separate calls, even if they overlap.
 - Attendance is never recorded before the call starts. An open call can always be canceled. Once it has started, it can be recorded for any known households that aren't on another call at that time.
 - Recording changes no other call, and changes a settled call only as a correction. Saying the same again succeeds and changes nothing. A refusal changes nothing.
 - The time at which two households last spoke is that of the latest call that both attended.
@@ -139,15 +152,16 @@ The proofs cover any family and any record. They begin with the households as th
 **Proved** of the files:
 - A family that's accepted has at least two households, and no two have names that match.
 - The text that's made from a record reads back as the same record.
-- Only `plan`, `record` and `cancel` write, each by at most one call of the library's `io.update`. They only print their answer after that has succeeded.
+- Only `plan`, `record` and `cancel` write, and each saves at most once. They only print their answer after the save has succeeded.
 
 **Checked on every run:** the family file's ranges, and that a saved record has the right form, with points that are whole numbers in range.
 
 **Only tested:**
-- Reading the clocks, hours and dates from the family file, which names match, which values of `--extra` are refused, and passing the options and the current time to a command.
-- All printed text, including the local dates and times in an invitation, and its line that names the excused.
+- Reading the clocks, hours, ratings and dates from the family file, and which names match.
+- Which values of `--extra` are refused, and that each command gets the right options, saved record and current time.
+- All printed text, including an invitation's guests, local times and points, and its line that names the excused.
 - That a record from before `away` lines still opens, and that a plan which excuses nobody is saved in the same form.
-- That the changed record is what's handed to `io.update`, and that a damaged one is left alone.
+- That the changed record is the one that's saved, and that a damaged one is left alone.
 - That the record survives a kill, a power cut, a failing disk and two commands at once.
 
 A slow model, with its own calendar, checks what the whole command prints and saves for 1,000 generated families, 450 of which have `on` and `away` lines, and 300 of which use `--extra`. They have zones on both sides of UTC and off the hour, ratings that vary by weekday, clocks that go forward and back, and searches of up to three days. They cancel calls and plan them again, and change their ratings between planning and recording. A search of 366 days, for 20 households with 5,000 past calls, takes about 4 seconds, and twice as long with `--extra`, which searches twice. Giving each household 900 `on` and `away` lines, some of them centuries long, adds less than a tenth of a second.
