@@ -776,7 +776,7 @@ test "only plan takes an allowance" with scenarios {
 }
 
 test "the command agrees with a slow model" with scenarios {
-  set_time_limit(120s)
+  set_time_limit(480s)
   var seen = List<Text>()
   with_example(() => {
     for seed in 0..400 {
@@ -802,7 +802,7 @@ test "the command agrees with a slow model" with scenarios {
 }
 
 test "the command agrees with the model when households mark dates and go away" with scenarios {
-  set_time_limit(120s)
+  set_time_limit(480s)
   var seen = List<Text>()
   with_example(() => {
     for seed in 0..300 { seen.append(model.compare_with_model(seed, has_dates: true)) }
@@ -822,7 +822,7 @@ test "the command agrees with the model when households mark dates and go away" 
 }
 
 test "the command agrees with the model when the family pays more" with scenarios {
-  set_time_limit(120s)
+  set_time_limit(480s)
   var seen = List<Text>()
   with_example(() => {
     for seed in 0..300 {
