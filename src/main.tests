@@ -245,6 +245,61 @@ test "a call that was canceled and planned again is charged under only one numbe
   })
 }
 
+const beirut_and_delhi = """
+  household Beirut
+  clock UTC+02:00
+  hours daily 13-16 2
+  household Delhi
+  clock UTC+05:30
+  hours daily 17-19 0
+
+  """
+
+test "a call that was planned again for half an hour later is charged only once" with scenarios {
+  with_example(() => {
+    write_file("family.txt", beirut_and_delhi)
+    guests = `"invited":{"beirut":2,"delhi":0}`
+    write_file(
+      "calls.json",
+      """
+        \{"calls":[
+          \{"start":29990130,{guests},"came":\{}},
+          \{"start":29990160,{guests},"came":\{}},
+          \{"start":29990190,{guests},"came":\{"beirut":2}}
+        ]}
+        """,
+    )
+    saved = read_file("calls.json")
+    expect run_command("record 2 Delhi Beirut --correct {after_the_call}")
+      == failure(1, "Beirut is already recorded on call 3, which is at the same time as call 2")
+    expect read_file("calls.json") == saved
+
+    // Call 1 ends just as call 3 begins.
+    expect run_command("record 1 Beirut Delhi --correct {after_the_call}").stdout == """
+      Call 1, at 2027-01-08 11:30 UTC, is recorded.
+        Beirut  came  2 points
+        Delhi   came  0 points
+
+      """
+  })
+}
+
+test "a record that has charged an hour twice is corrected a household at a time" with scenarios {
+  with_example(() => {
+    came = `{"beirut":2,"sydney":3}`
+    write_past_calls([(29990160, came), (29990160 + each(0, 30), came)])
+    expect run_command("status").stdout
+      .contains("Sydney     6 points  2 calls\n  Beirut     4 points  2 calls\n")
+    expect run_command("record 1 Sydney --correct {after_the_call}").exit_code == 0
+    expect run_command("status").stdout
+      .contains("Sydney     6 points  2 calls\n  Beirut     2 points  1 call\n")
+    expect run_command("record 1 Sydney Beirut --correct {after_the_call}").exit_code == 1
+    expect run_command("record 2 Beirut --correct {after_the_call}").exit_code == 0
+    expect run_command("status").stdout
+      .contains("Sydney     3 points  1 call\n  Beirut     2 points  1 call\n")
+  })
+}
+
 test "an invitation keeps its guests and points when the family file changes" with scenarios {
   with_example(() => {
     expect run_command(plan_saturday).exit_code == 0
