@@ -457,9 +457,11 @@ fn Family.settle_at_random(edit self, edit rng: random.Rng, index: Int, now: Int
 
 fn Family.is_elsewhere(self, home: Home, index: Int) -> Bool {
   others = @calls[..index] + @calls[index + 1..]
-  others.any(
-    call => call.start == @calls[index].start and call.came is some(came) and came.has(home.id())
-  )
+  others.any(call => {
+    (call.start - @calls[index].start).abs() < 60
+      and call.came is some(came)
+      and came.has(home.id())
+  })
 }
 
 fn Family.cancel(edit self, index: Int, now: Int) {

@@ -18,11 +18,17 @@ pub data Call {
 
 // A call's number is its position here, counting from 1.
 pub type Record { pub readonly calls: List<Call> }
-  // Nothing puts a household on two calls at the same time, which would charge it twice for one.
-  // This isn't asked of a saved record, so one that already does can be read and corrected.
+  // Nothing newly puts a household on two calls that overlap, which would charge it twice for the
+  // same minutes. A saved record may already have some, so that it can be read and corrected.
   claim every method {
     every id: Id {
-      if is_counted_once(old @calls, id) { is_counted_once(@calls, id) }
+      every later in 0..@calls.size {
+        every earlier in 0..later {
+          if is_on_both_at_once(@calls, earlier, later, id) {
+            is_on_both_at_once(old @calls, earlier, later, id)
+          }
+        }
+      }
     }
   }
 
@@ -57,14 +63,16 @@ spec fn total_charged(calls: [Call], id: Str) -> Int {
   calls.sum(call => if call.came is some(came) and came.has(id) { Int(came[id]) } else { 0 })
 }
 
-spec fn is_counted_once(calls: [Call], id: Str) -> Bool {
-  every later in 0..calls.size {
-    every earlier in 0..later {
-      if calls[earlier].was_attended_by(id) and calls[later].was_attended_by(id) {
-        calls[earlier].start != calls[later].start
-      }
-    }
-  }
+// Each call begins before the other's hour is over.
+spec fn Call.overlaps(self, other: Call) -> Bool {
+  @start < other.start + 60 and other.start < @start + 60
+}
+
+spec fn is_on_both_at_once(calls: [Call], earlier: Int, later: Int, id: Str) -> Bool {
+  0 <= earlier < later < calls.size
+    and calls[earlier].overlaps(calls[later])
+    and calls[earlier].was_attended_by(id)
+    and calls[later].was_attended_by(id)
 }
 
 // Returns the start of the latest call that both households attended.
@@ -209,11 +217,15 @@ pub fn Record.settle(
   claim if succeeds and result and not attendees.is_empty() { @calls[number - 1].start <= now }
 
   // If a call is open or being corrected, it can always be canceled. Once it has started, it can be
-  // recorded for any known households that aren't on another call at the same time.
+  // recorded for any known households that are on it already, or on no call that overlaps it.
   claim every index, was in old @calls {
     if index == number - 1 and (was.is_open() or is_correction) {
       if attendees.all(id => was.start <= now and was.knows(family, id))
-          and attendees.all(id => (old self).other_number(number, was.start, id) is none) {
+          and (every id in attendees {
+            was.was_attended_by(id) or every other in old @calls {
+              not (other.overlaps(was) and other.was_attended_by(id))
+            }
+          }) {
         succeeds
       }
     }

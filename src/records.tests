@@ -49,6 +49,21 @@ test "a record that has charged one call twice can be corrected" {
   expect record.totals() == [0, 0, 0, 3]
 }
 
+test "a household can be on two calls just if they start an hour apart or more" {
+  gap = each(-61, -60, -59, -30, -1, 0, 1, 30, 59, 60, 61)
+  var record = Record()
+  for start in [100, 100 + gap] { record.add_call(start, Map.of_pairs([("beirut", 2)])) }
+  (first, second) = each((1, 2), (2, 1))
+  expect record.attend(first, ["beirut"])
+  if gap.abs() >= 60 {
+    expect record.attend(second, ["beirut"])
+    expect record.borne("beirut") == 4
+  } else {
+    expect record.attend(second, ["beirut"]) fails :on_another_call("beirut", _)
+    expect record.borne("beirut") == 2
+  }
+}
+
 test "a call can be canceled before it starts, but not attended" {
   var record = two_open_calls()
   expect record.settle(1, ["beirut"], example_family(), 99, false) fails :not_started
