@@ -7,7 +7,7 @@
 1. Nobody is invited to a call if any minute of it falls when they're away, or in an hour that's impossible for them on that date, by their own clock.
 2. An invitation gives the day and time that the household's own clocks will show. No command gives a household's local time past its `through` day.
 3. A household is left out of a plan only if it's away for some of the search and couldn't have come to a call at any minute of it, and the invitation then names it. For all the others, there's one call whenever an hour suits them all, and otherwise two linked calls that reach them between them.
-4. Points are whole numbers. Nobody is charged twice for a call, or for a call that they didn't attend.
+4. Points are whole numbers. Nobody is charged twice for a call, newly charged for two calls that overlap, or charged for a call that they didn't attend.
 5. Among otherwise equal times, the household that has borne the most is spared.
 6. When the family has to split, the households that have gone longest without speaking are brought together first, whatever `--extra` allows.
 7. The record is never lost or half saved, even if the power fails or two people run the command at once.
@@ -35,7 +35,8 @@
 - `record` ignores `through` days, and prices an uninvited guest by its clock table as it stands.
 - A household that came is charged even if nobody else did, and one that's on both linked calls is charged for each.
 - Two households have spoken only if they were on the same call. News that's carried between linked calls doesn't count.
-- Two calls with the same start, as when one is canceled and planned again, count as one: a household can be recorded on either, but not on both. Calls with different starts are separate, even if they overlap.
+- Two calls that start less than 60 minutes apart, as when one is canceled and planned again, count as one: a household can be recorded on either, but not on both.
+- A record that already has a household on both opens, and keeps its totals. A correction may take it off one, or leave it there while it changes who else came.
 - Recording the same attendance again succeeds, and changes nothing.
 - Households that have borne the same are spared as a group, by the sum of their points, so the file's order doesn't matter.
 - Names match whatever their case, but accents count. The record knows a household by its name, so a renamed one starts from 0 points, and `status` lists the old name's points apart.

@@ -144,8 +144,8 @@ The proofs cover any family and any record. They have these limits:
 **Proved** of attendance and points:
 - A household's total counts each call that it attended once, and no other call. Being invited costs nothing.
 - Recording a call marks just the named households as having come. An invited one is charged the points that were saved with its invitation. An uninvited one is charged what the call costs it by the family file, or its worst weekly rating if that time is impossible. A correction that still names it keeps that charge.
-- A household is never added to a call if it's recorded on another that starts at the same time. So a call that's canceled and planned again for the same time isn't charged under both numbers. If its time moves, the two count as separate calls, even if they overlap.
-- Attendance is never recorded before the call starts. An open call can always be canceled. Once it has started, it can be recorded for any known households that aren't on another call at that time.
+- A household is never added to a call if it's recorded on another that starts less than 60 minutes before or after it. So a call that's canceled and planned again for a time that overlaps isn't charged under both numbers. A record that already has both keeps them until it's corrected.
+- Attendance is never recorded before the call starts. An open call can always be canceled. Once it has started, it can be recorded for any known households that are on it already, or on no call that overlaps it.
 - Recording changes no other call, and changes a settled call only as a correction. Saying the same again succeeds and changes nothing. A refusal changes nothing.
 - The time at which two households last spoke is that of the latest call that both attended.
 

@@ -135,15 +135,17 @@ spec fn Call.knows(self, family: [Household], id: Id) -> Bool {
   @invited.has(id) or @was_attended_by(id) or any household in family { household.id() == id }
 }
 
-// A canceled call can be planned again for the same time, and then one call has two numbers. This
-// returns the other number, if the household is recorded under it.
-fn Record.other_number(self, number: Int, start: Start, id: Str) -> Int? {
-  claim (result is none) == every index, call in @calls {
-    index + 1 == number or call.start != start or not call.was_attended_by(id)
-  }
+// A canceled call can be planned again for a time that overlaps it, and then one call has two
+// numbers. For a household that isn't on this call, this returns the other number that it's
+// recorded under, if any.
+fn Record.other_number(self, call: Call, id: Str) -> Int? {
+  claim (result is none)
+    == every other in @calls { not (other.overlaps(call) and other.was_attended_by(id)) }
 
-  for index, call in @calls {
-    if index + 1 != number and call.start == start and call.was_attended_by(id) { return index + 1 }
+  for index, other in @calls {
+    if (other.start - call.start).abs() < households.call_minutes and other.was_attended_by(id) {
+      return index + 1
+    }
   }
 
   none
@@ -258,11 +260,13 @@ pub fn Record.settle(
 
   if not attendees.is_empty() and now < call.start { fail Refusal.not_started }
   for at, id in attendees {
-    invariant every each in attendees[..at] { @other_number(number, call.start, each) is none }
-
-    if @other_number(number, call.start, id) is some(other) {
-      fail Refusal.on_another_call(id, other)
+    invariant every each in attendees[..at] {
+      call.was_attended_by(each) or @other_number(call, each) is none
     }
+
+    // One that stays isn't charged anew, and mustn't stop a correction from taking another off.
+    if call.was_attended_by(id) { continue }
+    if @other_number(call, id) is some(other) { fail Refusal.on_another_call(id, other) }
   }
 
   @calls[number - 1].came = came
