@@ -544,6 +544,27 @@ test "dates that can't be right are explained" with scenarios {
   })
 }
 
+fn hidden_line_failure(line: Int, code: Str) -> CommandResult {
+  failure(2, "family.txt:{line}: text follows the line break {code}, so put a newline there")
+}
+
+test "a trip isn't hidden by the comment before it" with scenarios {
+  with_example(() => {
+    (line_break, code) = each(("\u{2028}", "U+2028"), ("\r", "U+000D"))
+    write_file("family.txt", example_file() + "# trip{line_break}away 2027-01-01..2027-01-31\n")
+    expect run_command(plan_next_week) == hidden_line_failure(56, code)
+    expect read_file("calls.json") is none
+  })
+}
+
+test "a lone carriage return is found among Windows line endings" with scenarios {
+  with_example(() => {
+    text = beirut_and_delhi + "# a wedding\ron 2027-01-08 17-19 impossible\n"
+    write_file("family.txt", text.replace("\n", "\r\n"))
+    expect run_command(plan_next_week) == hidden_line_failure(7, "U+000D")
+  })
+}
+
 const kathmandu = """
   household Kathmandu
   clock UTC+05:45
