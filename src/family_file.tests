@@ -24,6 +24,54 @@ test "a file from Windows is read the same way" {
   expect parse("\u{feff}" + example_file().replace("\n", "\r\n")) == parse(example_file())
 }
 
+// An editor may start a new line at any of these.
+table Ending      | text: Str {
+  newline         | "\n"
+  windows         | "\r\n"
+  carriage_return | "\r"
+  vertical_tab    | "\u{b}"
+  form_feed       | "\u{c}"
+  next_line       | "\u{85}"
+  line            | "\u{2028}"
+  paragraph       | "\u{2029}"
+}
+
+table Content | text: Str {
+  nothing     | ""
+  spaces      | " \t"
+  comment     | "# a trip to São Paulo"
+  trip        | "away 2027-01-01..2027-01-31"
+  noted       | "on 2027-01-09 07-12 impossible # a wedding"
+}
+
+test "a file that's accepted means what an editor shows" (lines: List<(Content, Ending)>) {
+  var written = "hours daily 00-24 0\n", shown = "hours daily 00-24 0\n"
+  for (content, ending) in lines {
+    written += "{content.text}{ending.text}"
+    shown += "{content.text}\n"
+  }
+
+  family = parse_with(written) catch _ { return }
+  expect family == parse_with(shown)
+}
+
+fn odd_line_break() -> Str {
+  each("\r", "\u{b}", "\u{c}", "\u{85}", "\u{2028}", "\u{2029}")
+}
+
+test "nothing but white space may follow a line break that isn't a newline" {
+  before = each("", "# é", "away 2027-01-09", "away 2027-01-09 #")
+  after = each("away 2027-01-10", " \t# more", "\r\u{2028}x\r", "\u{200b}")
+  line = "{before}{odd_line_break()}{after}"
+  expect parse_with("hours sun 07-09 1\n{line}{each("", "\r\n")}") fails Mistake { line: 7, .. }
+}
+
+test "a comment may end with any line break and white space" {
+  after = each("", " \t", "\r\u{b}\u{c}\u{85}\u{2028}\u{2029}", "\u{a0}\u{3000}")
+  expect parse_with("hours sun 07-09 1 # early{odd_line_break()}{after}\naway 2027-01-10")
+    == parse_with("hours sun 07-09 1\naway 2027-01-10")
+}
+
 test "ranges may pass midnight and the end of the week, and unrated hours are impossible" {
   expect possible_hours("hours mon 7-9 1") == [7, 8]
   expect possible_hours("hours sun 23-02 1") == [0, 1, 167]
