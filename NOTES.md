@@ -15,6 +15,7 @@
 9. With `--extra N`, a plan never costs the family more than N points above the one that it would have had without the option. Two linked calls share one allowance.
 10. Paying more never puts more points on a household that has borne more than all the others in the plan.
 11. Without `--extra`, or with `--extra 0`, every answer is what it was before the option existed.
+12. No line of the family file is hidden by the comment before it.
 
 ## Other rules
 - Without `--extra`, the points that households have borne only break ties. If one hour is always the cheapest, the same household keeps taking it.

@@ -62,6 +62,8 @@ The family is read from family.txt, or `--family FILE`. The record is kept in ca
     on 2027-07-01..2027-08-31 09-17 0   # a range includes both ends
     away 2027-02-10..2027-02-24         # optional: every hour of these dates is impossible
 
+A line ends with a newline, with or without Windows' carriage return. An editor may also start a new line at a lone carriage return, a vertical tab, a form feed, U+0085, U+2028 or U+2029. So the file is refused, with the line's number, if anything but white space follows one of those before the next newline.
+
 Hours are local, and `07-09` ends at 09:00. A range such as `23-07` runs into the next day. An hour that isn't rated is impossible, and rating one in two `hours` lines is an error.
 
 `on` and `away` take one date or a range, by the household's own clock. An `on` line can also free an hour that's usually impossible, and its `22-02` runs into the next day, even after the last date. These lines may come in any order, overlap, and name dates that are past or beyond `through`. Where several `on` lines cover an hour, the worst rating counts, and `away` overrules them all. A household still needs its `hours` lines.
@@ -157,7 +159,7 @@ The proofs cover any family and any record. They have these limits:
 **Checked on every run:** the family file's ranges, and that a saved record has the right form, with points that are whole numbers in range.
 
 **Only tested:**
-- Reading the clocks, hours, ratings and dates from the family file, and which names match.
+- Reading the clocks, hours, ratings and dates from the family file, that no comment hides a line of it, and which names match.
 - Which values of `--extra` are refused, and that each command gets the right options, saved record and current time.
 - All printed text, including an invitation's guests, local times and points, and its line that names the excused.
 - That a record from before `away` lines still opens, and that a plan which excuses nobody is saved in the same form.

@@ -29,8 +29,7 @@ pub fn parse(text: Str) -> List<Household> {
   for index, line in text.trim_prefix("\u{feff}").lines() {
     invariant have_distinct_ids(drafts)
 
-    (content, _comment) = line.cut('#')
-    read_line(edit drafts, content.words().list(), index + 1) catch e {
+    read_line(edit drafts, words_of(line), index + 1) catch e {
       fail Mistake { line: index + 1, message: e.message }
     }
   }
@@ -56,6 +55,23 @@ spec fn have_distinct_ids(drafts: [Draft]) -> Bool {
       households.id_of(drafts[earlier].name) != households.id_of(drafts[later].name)
     }
   }
+}
+
+fn is_line_break(char: Char) -> Bool {
+  char is '\r' | '\u{b}' | '\u{c}' | '\u{85}' | '\u{2028}' | '\u{2029}'
+}
+
+// Returns the words before any comment. An editor may show what follows a line break as a line of
+// its own, which a comment would then hide, so only white space may follow one.
+fn words_of(line: Str) -> List<Str> {
+  (_, rest) = unicode.split_prefix_where(line, char => not is_line_break(char))
+  if not unicode.trim(rest).is_empty() {
+    code = Int(rest.char_list()[0]).hex(4).upper_ascii()
+    fail BadLine { message: "text follows the line break U+{code}, so put a newline there" }
+  }
+
+  (content, _comment) = line.cut('#')
+  content.words().list()
 }
 
 fn read_line(edit drafts: List<Draft>, words: [Str], line: Int) {
