@@ -683,6 +683,47 @@ fn write_three_late_nights_for_sydney() {
   write_past_calls([(30183120, came), (30193200, came), (30203280, came)])
 }
 
+fn missing_warning(id: Str) -> Text { "turns: {id} is in the record, but not in the family file\n" }
+
+const plan_second_week = "plan --now 2027-01-14T08:00:00Z"
+
+test "a plan warns of a household that has been respelled" with scenarios {
+  with_example(() => {
+    expect run_command(plan_next_week).exit_code == 0
+    expect run_command("record 1 Beirut Montreal Sydney {after_the_call}").exit_code == 0
+    write_file("family.txt", example_file().replace("Montreal", "Montréal"))
+    invitation = """
+      You're invited to family call 2, for an hour from 2027-01-16 12:00 UTC.
+        Beirut     Saturday 16 January 2027  14:00 (UTC+02:00)  0 points
+        Montréal   Saturday 16 January 2027  07:00 (UTC-05:00)  2 points
+        São Paulo  Saturday 16 January 2027  09:00 (UTC-03:00)  0 points
+        Sydney     Saturday 16 January 2027  23:00 (UTC+11:00)  2 points
+
+      """
+    expect run_command(plan_second_week)
+      == CommandResult { stdout: invitation, stderr: missing_warning("montreal") }
+
+    // Only a plan that succeeds warns.
+    expect run_command("invite") == CommandResult { stdout: invitation }
+    expect run_command(plan_second_week)
+      == failure(1, "call 2 is still open, so record who came or cancel it first")
+  })
+}
+
+test "a plan warns of those who came to the last ten calls, counting canceled ones" with scenarios {
+  with_example(() => {
+    // The numbers count, and not the times.
+    var calls: List<(Int, Str)> = [(9000, `{"paris":1,"rio":0}`), (8000, `{"rio":0,"beirut":0}`)]
+    (canceled, ids): (Int, List<Text>) = each((8, ["paris", "rio"]), (9, ["rio"]), (10, []))
+    calls.grow_by(canceled, (7000, `{}`))
+    write_past_calls(calls)
+    expect run_command(plan_next_week) == CommandResult {
+      stdout: first_invitation.replace("call 1,", "call {canceled + 3},"),
+      stderr: ids.map(id => missing_warning(id)).join(""),
+    }
+  })
+}
+
 const plan_in_june = "plan --now 2027-06-10T08:00:00Z"
 
 fn usual_june_invitation(number: Int, day: Int) -> Text {
