@@ -958,11 +958,30 @@ test "the command agrees with the model when the family pays more" with scenario
   expect kinds.filter(kind => seen.count(each => each == kind) < 10) == []
 }
 
+test "the command agrees with the model when households are renamed" with scenarios {
+  set_time_limit(480s)
+  var seen = List<Text>()
+  with_example(() => {
+    for seed in 0..200 {
+      seen.append(model.compare_with_model(seed, has_dates: seed % 2 == 0, has_renames: true))
+    }
+  })
+
+  kinds = ["0 missing", "1 missing", "2 missing", "missing for nine calls", "missing for ten calls"]
+  expect kinds.filter(kind => seen.count(each => each == kind) < 5) == []
+}
+
 // `stet test --for` keeps trying new families here.
-test "the command agrees with the model on any seed" (seed: u32, has_dates: Bool, has_extra: Bool)
-    with scenarios {
+test "the command agrees with the model on any seed" (
+  seed: u32,
+  has_dates: Bool,
+  has_extra: Bool,
+  has_renames: Bool,
+) with scenarios {
   set_time_limit(120s)
-  with_example(() => { _ = model.compare_with_model(seed, has_dates, has_extra) })
+  with_example(() => {
+    _ = model.compare_with_model(seed, has_dates, has_extra, has_renames)
+  })
 }
 
 table Writer | arguments: Str {

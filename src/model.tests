@@ -143,8 +143,25 @@ data Family { homes: List<Home>, calls: List<Call> = [] }
 
 fn Home.id(self) -> Text { @name.lower_ascii() }
 
-fn Family.borne(self, home: Home) -> Int {
-  @calls.sum(call => if call.came is some(came) { came.get(home.id()) else 0 } else { 0 })
+fn Family.name_of(self, id: Str) -> Text {
+  @homes.first_where(home => home.id() == id)?.name else id
+}
+
+fn Family.borne(self, id: Str) -> Int {
+  @calls.sum(call => if call.came is some(came) { came.get(id) else 0 } else { 0 })
+}
+
+// Lists those who came to a call with this number or a later one, and aren't in the family.
+fn Family.strangers(self, first_number: Int) -> List<Text> {
+  var ids = List<Text>()
+  for index, call in @calls {
+    came = call.came else continue
+    for id, _ in came {
+      if index + 1 >= first_number and @homes.all(home => home.id() != id) { ids.push_unique(id) }
+    }
+  }
+
+  ids
 }
 
 // Returns -1 for never.
@@ -230,7 +247,7 @@ fn Family.plan(edit self, from: Int, days: Int, extra: Int?) -> Int {
 }
 
 fn Family.plan_for_all(edit self, from: Int, days: Int, extra: Int?) -> Int {
-  borne = @homes.map(home => @borne(home))
+  borne = @homes.map(home => @borne(home.id()))
   var last_spoke = Map<(Int, Int), Int>()
   for a in 0..@homes.size {
     for b in 0..a { last_spoke[(a, b)] = @last_spoke(@homes[a], @homes[b]) }
@@ -295,7 +312,7 @@ fn Family.can_invite(self) -> Bool {
 
 // Records who came, and returns what should be said about it.
 fn Family.settle(edit self, index: Int, guests: [Home]) -> Text {
-  edit call = @calls[index]
+  call = @calls[index]
   var came = Map<Text, Int>(), text = "Call {index + 1}, at {utc(call.start)}, is recorded.\n"
   for home in guests {
     worst = home.ratings.map(rating => rating else 0).max() else 0
@@ -306,26 +323,26 @@ fn Family.settle(edit self, index: Int, guests: [Home]) -> Text {
     text += "{home.name} {how} {in_points(came[home.id()])}\n"
   }
 
-  for home in @homes {
-    if call.invited.has(home.id()) and not came.has(home.id()) {
-      text += "{home.name} didn't come not charged\n"
-    }
+  for id, _ in call.invited {
+    if not came.has(id) { text += "{@name_of(id)} didn't come not charged\n" }
   }
 
   if call.came == came {
     return "The record already says that about call {index + 1}, so nothing changes."
   }
 
-  call.came = came
+  @calls[index].came = came
   if guests.is_empty() { "Call {index + 1} is canceled, and nobody is charged." } else { text }
 }
 
 // This is only right once every call is settled.
 fn Family.status(self) -> Text {
   var text = "Borne so far, most first:\n", silences = List<(Int, Text)>()
-  for home in @homes.sorted_by(each => -@borne(each)) {
-    calls = @calls.count(call => call.came is some(came) and came.has(home.id()))
-    text += "{home.name} {in_points(@borne(home))} {calls.with_noun("call", "calls")}\n"
+  strangers = @strangers(first_number: 1)
+  for id in (@homes.map(home => home.id()) + strangers).sorted_by(each => -@borne(each)) {
+    calls = @calls.count(call => call.came is some(came) and came.has(id))
+    text += "{@name_of(id)} {in_points(@borne(id))} {calls.with_noun("call", "calls")}"
+    text += if strangers.has(id) { " not in the family file\n" } else { "\n" }
   }
 
   for i, a in @homes {
@@ -418,12 +435,30 @@ fn Family.write_file(self) {
   write_file("family.txt", @homes.map(home => home.text()).join(""))
 }
 
-fn Family.expect_command(self, command: Str, now: Int, exit_code: Int, output: Str) {
+fn Family.expect_command(
+  self,
+  command: Str,
+  now: Int,
+  exit_code: Int,
+  output: Str,
+  errors: Str = "",
+) {
   result = run_command("{command} --now {short_date(now)}T{face(now)}:00Z")
   expect (result.exit_code, words_by_line(result.stdout)) == (exit_code, words_by_line(output))
+  if exit_code == 0 { expect result.stderr == errors }
   saved = json.decode<Saved>(read_file("calls.json") else `{"calls":[]}`)
   expect saved.calls.map(call => Call { ..call, start: call.start - minutes_before_origin })
     == @calls
+}
+
+// Plans, expects the program to do the same, and returns how many calls were added.
+fn Family.expect_plan(edit self, command: Str, now: Int, from: Int, days: Int, extra: Int?) -> Int {
+  next_number = @calls.size + 1
+  warnings = @strangers(first_number: next_number - 10)
+    .map(id => "turns: {id} is in the record, but not in the family file\n")
+  count = @plan(from, days, extra)
+  @expect_command(command, now, if count == 0 { 1 } else { 0 }, @invitation(), warnings.join(""))
+  count
 }
 
 // Returns a word for each notable thing that happened.
@@ -475,10 +510,35 @@ fn Family.redraw_dates(edit self, edit rng: random.Rng, now: Int) {
   }
 }
 
+// Some households gain or lose an accent, and some only change their case. Returns a word for each
+// notable thing that the next plan will find.
+fn Family.rename_at_random(edit self, edit rng: random.Rng) -> List<Text> {
+  for edit home in @homes {
+    if rng.chance(0.1) {
+      home.name = if home.name.ends_with("é") { home.name.replace("é", "") } else { "{home.name}é" }
+    } else if rng.chance(0.1) {
+      home.name = home.name.upper_ascii()
+    }
+  }
+
+  @write_file()
+  recent = @strangers(first_number: @calls.size - 9).size
+  var seen: List<Text> = ["{recent} missing"]
+  if @strangers(first_number: @calls.size - 8).size < recent { seen.push("missing for nine calls") }
+  if @strangers(first_number: @calls.size - 10).size > recent { seen.push("missing for ten calls") }
+  seen
+}
+
 // Has a family of three to five plan six times, and expects the program to print and save what the
-// model does. Only with `has_dates` does it have `on` and `away` lines, and only with `has_extra`
-// does it use `--extra`. Returns a word for each notable thing that happened.
-pub fn compare_with_model(seed: Int, has_dates: Bool, has_extra: Bool = false) -> List<Text> {
+// model does. Only with `has_dates` does it have `on` and `away` lines, only with `has_extra` does
+// it use `--extra`, and only with `has_renames` do its names change. Returns a word for each
+// notable thing that happened.
+pub fn compare_with_model(
+  seed: Int,
+  has_dates: Bool,
+  has_extra: Bool = false,
+  has_renames: Bool = false,
+) -> List<Text> {
   var rng = random.new(seed), family = Family { homes: [] }, seen = List<Text>()
   var now = (20 + rng.below(75)) * 1440 + rng.below(1440)
   for name in ["Ada", "Bo", "Cy", "Di", "Ed"][..3 + rng.below(3)] {
@@ -507,16 +567,15 @@ pub fn compare_with_model(seed: Int, has_dates: Bool, has_extra: Bool = false) -
       seen.append(family.notable_payments(from, days, allowance))
     }
 
-    count = family.plan(from, days, extra)
-    family.expect_command(command, now, if count == 0 { 1 } else { 0 }, family.invitation())
+    if has_renames { seen.append(family.rename_at_random(edit rng)) }
+    count = family.expect_plan(command, now, from, days, extra)
     seen.push("{count} calls")
     if has_dates { seen.append(family.notable_absences(from, days, count)) }
 
     // Canceling the calls and asking again gives the same times, under new numbers.
     if rng.chance(0.35) {
       for index in family.calls.size - count..family.calls.size { family.cancel(index, now) }
-      _ = family.plan(from, days, extra)
-      family.expect_command(command, now, if count == 0 { 1 } else { 0 }, family.invitation())
+      _ = family.expect_plan(command, now, from, days, extra)
     }
 
     // Some households rate their hours afresh before the calls take place.
