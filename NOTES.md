@@ -41,5 +41,6 @@
 - Recording the same attendance again succeeds, and changes nothing.
 - Households that have borne the same are spared as a group, by the sum of their points, so the file's order doesn't matter.
 - Names match whatever their case, but accents count. The record knows a household by its name, so a renamed one starts from 0 points, and `status` lists the old name's points apart.
+- The ten calls that `plan` looks back over for its warning are the ten highest numbers, so two linked calls count as two. The warnings come before the invitation, in the order in which those calls first name the households. A refused `plan` gives none.
 - A missing record is an empty one. A damaged one is reported, and never overwritten.
 - A family has at least two households. A rating is from 0 to 1,000,000, a search is from 1 to 366 days, and the years of searches and clock changes are from 1970 to 9997.

@@ -108,6 +108,17 @@ N is a whole number from 0 to 1,000,000. It's 0 by default, and isn't remembered
 
 They keep their points, and the times when they last spoke. One that comes anyway is recorded as an uninvited guest. If fewer than two households remain, `plan` refuses.
 
+### When a household is respelled or removed
+The record knows a household by its name, whatever its case. Change Montreal to Montréal, and it starts again with no points and no past calls. Nothing can tell that from a household that has left, so `plan` goes ahead, and warns on standard error:
+
+    turns: montreal is in the record, but not in the family file
+
+It only warns of a household that came to one of the ten calls before the plan, counting canceled ones. After that the warning stops, though `status` still lists the old name and its points.
+
+To get the points back, cancel any call that was planned without them, do one of these, and plan again:
+- Put the old spelling back in the family file. Any points that were charged under the new one stay under that.
+- Keep the new spelling, and replace the old one everywhere in calls.json, after making a copy. Names there are in lower case, so `"montreal"` becomes `"montréal"`. This adds up the points of both spellings. If one `came` list has both, delete one of the two.
+
 ## What's proved, and what isn't
 The proofs cover any family and any record. They have these limits:
 - They cover what a command decides. Reading the files and options, saving the result and printing it are only tested, except where this section says otherwise.
@@ -139,6 +150,8 @@ The proofs cover any family and any record. They have these limits:
 - Fewer than two households remain once some are excused.
 - Neither one call nor two linked calls can reach them all.
 
+**Proved** of `plan`'s warning: the function that finds the missing households gives just those that came to one of the last ten calls and aren't in the family. That `plan` prints a line for each is only tested.
+
 **Proved** of `invite`: it refuses just when no call is open, or when the family file no longer lets one of an open call's guests come, or the call runs past a guest's `through` day.
 
 **Proved** of `hours`: it refuses just when some of the day is past a household's `through` day.
@@ -166,4 +179,4 @@ The proofs cover any family and any record. They have these limits:
 - That the changed record is the one that's saved, and that a damaged one is left alone.
 - That the record survives a kill, a power cut, a failing disk and two commands at once.
 
-A slow model, with its own calendar, checks what the whole command prints and saves for 1,000 generated families, 450 of which have `on` and `away` lines, and 300 of which use `--extra`. They have zones on both sides of UTC and off the hour, ratings that vary by weekday, clocks that go forward and back, and searches of up to three days. They cancel calls and plan them again, and change their ratings between planning and recording. A search of 366 days, for 20 households with 5,000 past calls, takes about 4 seconds, and twice as long with `--extra`, which searches twice. Giving each household 900 `on` and `away` lines, some of them centuries long, adds less than a tenth of a second.
+A slow model, with its own calendar, checks what the whole command prints and saves for 1,200 generated families. Of those, 550 have `on` and `away` lines, 300 use `--extra`, and 200 rename households. They have zones on both sides of UTC and off the hour, ratings that vary by weekday, clocks that go forward and back, and searches of up to three days. They cancel calls and plan them again, and change their ratings between planning and recording. A search of 366 days, for 20 households with 5,000 past calls, takes about 4 seconds, and twice as long with `--extra`, which searches twice. Giving each household 900 `on` and `away` lines, some of them centuries long, adds less than a tenth of a second.

@@ -43,6 +43,9 @@ type Names = List<Text> where it.size > 0
 Options is cli.Cli { now as "--now TIME", command as "COMMAND" }
 PlanOptions is cli.Cli { from as "--from DATE" }
 
+// What a command that has succeeded prints. Each warning is a line for standard error.
+data Answer { output: Text, warnings: List<Text> = [] }
+
 type Failure = bad_input(Text) | not_saved(Text)
 
 const year_out_of_range = "the year has to be from 1970 to 9997"
@@ -51,7 +54,7 @@ const year_out_of_range = "the year has to be from 1970 to 9997"
 claim never uses files except [files.read, io.update]
 
 // What's printed is the answer of a command that has finished, so its change has been saved.
-claim before io.write_stdout(text) { last run returned output and text == output.bytes }
+claim before io.write_stdout(text) { last run returned answer and text == answer.output.bytes }
 
 fn read_family(options: Options) -> List<Household> {
   path: Path = if options.family is some(file) { file.path() } else { "family.txt" }
@@ -92,17 +95,20 @@ fn read_record(path: Path) -> Record {
 
 // Every change to the record goes through here. Other runs wait their turn, and nothing is printed
 // until the change has been saved.
-fn change_record(path: Path, change: pure fn(edit Record) -> Text fails commands.Refused) -> Text {
-  var output = ""
+fn change_record(
+  path: Path,
+  change: pure fn(edit Record) -> Answer fails commands.Refused,
+) -> Answer {
+  var answer = Answer { output: "" }
   io.update(path, contents => {
     var record = decode_record(path, contents)
-    output = change(edit record)
+    answer = change(edit record)
     encode_record(record)
   }) catch io.Error(e) {
     fail Failure.not_saved("couldn't update the record: {e.unquoted()}")
   }
 
-  output
+  answer
 }
 
 fn start_of(date: time.Date) -> Instant {
@@ -118,8 +124,7 @@ fn minute_of(moment: Moment) -> Instant {
   Instant.of(moment.ms().floor_div(60_000)) else fail Failure.bad_input(year_out_of_range)
 }
 
-// Returns what to print.
-fn run(options: Options) -> Text {
+fn run(options: Options) -> Answer {
   // Only these commands write, and each only succeeds once its one update has been saved.
   spec writes = options.command is :plan(_) | :record(_, _, _) | :cancel(_, _)
   claim io.update.calls.size <= if writes { 1 } else { 0 }
@@ -133,18 +138,20 @@ fn run(options: Options) -> Text {
     :plan(search) => {
       first_day: Instant? = if search.from is some(date) { start_of(date) } else { none }
       change_record(path, (edit record) => {
-        commands.plan(edit record, family, moment, first_day, search.days, search.extra)
+        warnings = reports.missing(family, record)
+        output = commands.plan(edit record, family, moment, first_day, search.days, search.extra)
+        Answer { output, warnings }
       })
     }
-    :invite => commands.invite(read_record(path), family)
+    :invite => Answer { output: commands.invite(read_record(path), family) }
     :record(call, names, how) => change_record(path, (edit record) => {
-      commands.settle(edit record, family, now, call, names, how.correct)
+      Answer { output: commands.settle(edit record, family, now, call, names, how.correct) }
     })
     :cancel(call, how) => change_record(path, (edit record) => {
-      commands.settle(edit record, family, now, call, [], how.correct)
+      Answer { output: commands.settle(edit record, family, now, call, [], how.correct) }
     })
-    :status => reports.status(family, read_record(path))
-    :hours(date) => commands.hours(family, start_of(date))
+    :status => Answer { output: reports.status(family, read_record(path)) }
+    :hours(date) => Answer { output: commands.hours(family, start_of(date)) }
   }
 }
 
@@ -154,7 +161,7 @@ fn report_error(exit_code: u8, message: Str) -> u8 {
 
 fn main() -> u8 {
   options = cli.read<Options>("turns") catch e { return cli.report(e) }
-  output = run(options) catch failure {
+  answer = run(options) catch failure {
     return match failure {
       commands.Refused(refused) => report_error(1, refused.message)
       Failure(:bad_input(message)) => report_error(2, message)
@@ -162,7 +169,8 @@ fn main() -> u8 {
     }
   }
 
-  io.write_stdout(output) catch e {
+  for warning in answer.warnings { Log.line("turns: {system.unquoted_line(warning)}") }
+  io.write_stdout(answer.output) catch e {
     return report_error(3, "the output was lost: {e.unquoted()}")
   }
 

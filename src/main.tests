@@ -710,6 +710,26 @@ test "a plan warns of a household that has been respelled" with scenarios {
   })
 }
 
+test "a respelled household gets its points back as README.md says" with scenarios {
+  with_example(() => {
+    expect run_command(plan_next_week).exit_code == 0
+    expect run_command("record 1 Beirut Montreal Sydney {after_the_call}").exit_code == 0
+    write_file("family.txt", example_file().replace("Montreal", "Montréal"))
+    expect run_command(plan_second_week).stderr == missing_warning("montreal")
+    expect run_command("cancel 2").exit_code == 0
+    keeps_old_name = each(true, false)
+    if keeps_old_name {
+      write_file("family.txt", example_file())
+    } else {
+      saved = read_file("calls.json") else panic("it has been saved")
+      write_file("calls.json", saved.replace(`"montreal"`, `"montréal"`))
+    }
+
+    result = run_command(plan_second_week)
+    expect result.stderr == "" and result.stdout.contains("15:00 (UTC-05:00)  0 points")
+  })
+}
+
 test "a plan warns of those who came to the last ten calls, counting canceled ones" with scenarios {
   with_example(() => {
     // The numbers count, and not the times.
@@ -721,6 +741,18 @@ test "a plan warns of those who came to the last ten calls, counting canceled on
       stdout: first_invitation.replace("call 1,", "call {canceled + 3},"),
       stderr: ids.map(id => missing_warning(id)).join(""),
     }
+  })
+}
+
+test "a plan doesn't warn of one that's excused, or that was invited and didn't come"
+    with scenarios {
+  with_example(() => {
+    expect run_command(plan_next_week).exit_code == 0
+    expect run_command("record 1 Beirut Sydney {after_the_call}").exit_code == 0
+    sydney_away = example_with("Sydney", "away 2027-01-10..2027-01-31")
+    write_file("family.txt", sydney_away.replace("Montreal", "Montréal"))
+    result = run_command(plan_second_week)
+    expect result.stderr == "" and result.stdout.ends_with("Away, so not invited: Sydney.\n")
   })
 }
 

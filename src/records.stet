@@ -93,6 +93,31 @@ pub fn Record.last_spoke(self, a: Str, b: Str) -> Start? {
     .max()
 }
 
+// A household that has really left stops counting as missing after this many calls.
+const recent_calls = 10
+
+// Returns the households that came to a recent call, and that the family doesn't have.
+pub fn Record.missing_from(self, family: [Household]) -> Set<Id> {
+  claim every id: Id {
+    result.has(id)
+      == ((any call in @calls[max(@calls.size - 10, 0)..] { call.was_attended_by(id) })
+        and every household in family { household.id() != id })
+  }
+
+  recent = @calls.last_items(recent_calls)
+  var missing = Set<Id>()
+  for at, call in recent {
+    invariant every id: Id {
+      missing.has(id) == (any done in recent[..at] { done.was_attended_by(id) })
+    }
+
+    if call.came is some(came) { missing.extend(came.keys()) }
+  }
+
+  missing.retain(id => family.all(household => household.id() != id))
+  missing
+}
+
 pub fn Record.add_call(
   edit self,
   start: Start,

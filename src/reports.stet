@@ -71,6 +71,11 @@ pub fn link(family: [Household], first: Call, second: Call) -> Text {
 // Ends the invitations of a plan that went ahead without these households.
 pub fn excused(names: [Text]) -> Text { "Away, so not invited: {names.join(", ")}.\n" }
 
+// Warns of each household that may have been respelled, or deleted by accident.
+pub fn missing(family: [Household], record: Record) -> List<Text> {
+  record.missing_from(family).keys().map(id => "{id} is in the record, but not in the family file")
+}
+
 fn in_points(points: Int) -> Text { points.with_noun("point", "points") }
 
 // Says who came to a settled call, and what each was charged.
