@@ -406,6 +406,43 @@ test "on weekdays there are two linked calls, which are settled one at a time" w
   })
 }
 
+const plan_two_calls = "plan --from 2027-01-19 --days 3 --now 2027-01-07T08:00:00Z"
+
+fn cancellation(number: Int) -> Text { "Call {number} is canceled, and nobody is charged.\n" }
+
+test "canceling one of two linked calls says who is left out" with scenarios {
+  with_example(() => {
+    expect run_command(plan_two_calls).exit_code == 0
+    (first, second, name) = each((1, 2, "Montreal"), (2, 1, "Beirut"))
+    expect run_command("cancel {first} {each("", "--correct")}") == CommandResult {
+      stdout: cancellation(first) + "Call {second} is still open, but it leaves out: {name}.\n",
+    }
+
+    expect run_command("cancel {first}").stdout
+      == "The record already says that about call {first}, so nothing changes.\n"
+    expect run_command("cancel {second}").stdout == cancellation(second)
+  })
+}
+
+test "those left out are in the invitation's order, though the family has changed" with scenarios {
+  with_example(() => {
+    first = `{"start":0,"invited":{"sydney":0,"paris":0,"beirut":0,"montreal":0}}`
+    second = `{"start":60,"invited":{"beirut":0,"são paulo":0}}`
+    write_file("calls.json", `{"calls":[` + "{first},{second}" + `]}`)
+    expect run_command("cancel 1").stdout
+      == cancellation(1) + "Call 2 is still open, but it leaves out: Sydney, paris, Montreal.\n"
+  })
+}
+
+test "nobody is said to be left out when a call is recorded, or corrected" with scenarios {
+  with_example(() => {
+    expect run_command(plan_two_calls).exit_code == 0
+    expect run_command("record 1 Sydney --now 2027-01-22T00:00:00Z").stdout.ends_with("charged\n")
+    number = each(1, 2)
+    expect run_command("cancel {number} --correct").stdout == cancellation(number)
+  })
+}
+
 // Returns the example's file, with these lines added to one household's part.
 fn example_with(name: Str, lines: Str) -> Text {
   example_file().replace("household {name}\n", "household {name}\n{lines}\n")
