@@ -310,6 +310,10 @@ fn Family.can_invite(self) -> Bool {
   })
 }
 
+fn Family.is_waiting(self, id: Str) -> Bool {
+  @calls.any(call => call.came is none and call.invited.has(id))
+}
+
 // Records who came, and returns what should be said about it.
 fn Family.settle(edit self, index: Int, guests: [Home]) -> Text {
   call = @calls[index]
@@ -332,7 +336,16 @@ fn Family.settle(edit self, index: Int, guests: [Home]) -> Text {
   }
 
   @calls[index].came = came
-  if guests.is_empty() { "Call {index + 1} is canceled, and nobody is charged." } else { text }
+  if not guests.is_empty() { return text }
+  text = "Call {index + 1} is canceled, and nobody is charged.\n"
+
+  // Whoever was waiting for a call, and no longer is while others are, has to be named.
+  if call.came is none and @calls.find_where(each => each.came is none) is some(open) {
+    dropped = call.invited.keys().filter(id => not @is_waiting(id)).map(id => @name_of(id))
+    text += "Call {open + 1} is still open, but it leaves out: {dropped.join(", ")}.\n"
+  }
+
+  text
 }
 
 // This is only right once every call is settled.
