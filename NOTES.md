@@ -28,6 +28,7 @@
 - The names of the excused are saved with the plan, as the family file spelled and ordered them then. `invite` repeats them while either of its calls is open.
 - An uninvited guest in an impossible hour, or that's away, pays its worst weekly rating. `on` lines don't count toward that.
 - A new call can't be planned while one is open. Each of two linked calls is recorded or canceled by itself.
+- `cancel` names those left out in the order that was saved with the invitation, even if the family file has been reordered since. One that the file no longer has is spelled as the record spells it.
 - No call is planned in the past, or for a minute that has already begun, and attendance can't be recorded before a call starts.
 - If `--from` names today, the search begins now, and still lasts `--days` times 24 hours.
 - A call's points are fixed when it's planned. Changing a rating later doesn't change them. A household that came uninvited has its points fixed when it's first recorded, and a correction that still names it keeps them.

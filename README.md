@@ -43,7 +43,7 @@ No weekday hour suits all four, so this gives two linked calls:
 | `plan [--from DATE] [--days N] [--extra N]` | Chooses the next call, saves it and prints its invitation. It looks at 7 days, beginning 24 hours from now. A date is a day in UTC. With `--extra`, it may [pay up to N more points](#paying-more-to-take-turns) to spare those who have borne the most. |
 | `invite` | Prints the invitation again. It never adds a household that has joined or come home since the plan. To include one, cancel and plan again. |
 | `record CALL HOUSEHOLD...` | Records who came. Quote a name that has a space. To change what was recorded, add `--correct`. |
-| `cancel CALL` | Records that a call is off, or that nobody came. |
+| `cancel CALL` | Records that a call is off, or that nobody came. If that closes one of two linked calls while the other is open, it names the households that the other leaves out. |
 | `status` | Shows each household's points, and when each pair last spoke. |
 | `hours DATE` | Shows what each hour of a day would cost each household. |
 

@@ -388,6 +388,7 @@ pub fn settle(
   }
 
   attendees = names.map(name => households.id_of(name))
+  link = record.open_link(number)
   is_new = record.settle(number, attendees, family, now, is_correction) catch refusal {
     fail Refused { message: explain(refusal, family, number) }
   }
@@ -396,7 +397,13 @@ pub fn settle(
     return "The record already says that about call {number}, so nothing changes.\n"
   }
 
-  reports.attendance(family, number, record.calls[number - 1])
+  call = record.calls[number - 1]
+  var text = reports.attendance(family, number, call)
+  if names.is_empty() and link is some(other) {
+    text += reports.left_out(family, call, other, record.calls[other - 1])
+  }
+
+  text
 }
 
 fn explain(refusal: records.Refusal, family: [Household], number: Int) -> Text {

@@ -93,6 +93,17 @@ pub fn Record.last_spoke(self, a: Str, b: Str) -> Start? {
     .max()
 }
 
+// Returns the number of the call that's linked to this one, if both are open. Only one plan is open
+// at a time, so that's any other open call.
+pub fn Record.open_link(self, number: Int) -> Int? {
+  if not (1 <= number <= @calls.size and @calls[number - 1].is_open()) { return none }
+  for index, call in @calls {
+    if index + 1 != number and call.is_open() { return index + 1 }
+  }
+
+  none
+}
+
 // A household that has really left stops counting as missing after this many calls.
 const recent_calls = 10
 

@@ -98,6 +98,14 @@ pub fn attendance(family: [Household], number: Int, call: Call) -> Text {
   "Call {number}, at {clocks.utc_text(call.start)}, is recorded.\n" + unicode.format_table(rows, [])
 }
 
+// Names the guests of a canceled call that aren't invited to the open one that was linked to it.
+pub fn left_out(family: [Household], canceled: Call, number: Int, open: Call) -> Text {
+  ids = canceled.invited.keys().filter(id => not open.invited.has(id))
+  if ids.is_empty() { return "" }
+  names = ids.map(id => name_of(family, id))
+  "Call {number} is still open, but it leaves out: {names.join(", ")}.\n"
+}
+
 pub fn status(family: [Household], record: Record) -> Text {
   "Borne so far, most first:\n{burdens(family, record)}\n"
     + "Last spoke, longest ago first:\n{silences(family, record)}\n"
