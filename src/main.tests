@@ -114,12 +114,14 @@ test "an invitation isn't repeated once its hour has become impossible" with sce
   })
 }
 
+const advice = "see `turns hours DATE`"
+
 test "nothing is saved if no call can reach everyone" with scenarios {
   with_example(() => {
     write_file("family.txt", example_file() + "household Paris\nclock UTC+01:00\nhours tue 9-10 0")
     period = "1 day from 2027-01-09 00:00 UTC"
     expect run_command("{plan_saturday} --days 1")
-      == failure(1, "no call can reach everyone in the {period}; see `turns hours DATE`")
+      == failure(1, "no call can reach everyone in the {period}; no possible hour: Paris; {advice}")
     expect read_file("calls.json") is none
   })
 }
@@ -686,6 +688,61 @@ test "nothing is saved if too many households are away" with scenarios {
     expect run_command(plan_next_week)
       == failure(1, "too many households are away in the {period}: Beirut, Montreal, Sydney")
     expect read_file("calls.json") is none
+  })
+}
+
+fn out_of_reach(reasons: Str) -> CommandResult {
+  period = "7 days from 2027-01-08 08:00 UTC"
+  failure(1, "no call can reach everyone in the {period}; {reasons}; {advice}")
+}
+
+test "a refusal names those who are partly away" with scenarios {
+  with_example(() => {
+    beirut_away = example_with("Beirut", "away 2027-01-01..2027-01-14")
+    write_file("family.txt", beirut_away + "away 2027-01-09..2027-01-31\n")
+    expect run_command(plan_next_week) == out_of_reach("partly away: Beirut, Sydney")
+  })
+}
+
+test "a refusal names those with no possible hour, and not the excused" with scenarios {
+  with_example(() => {
+    text = example_with("Beirut", "away 2027-01-01..2027-01-31").replace(
+      "household Montreal\n",
+      "household Montreal\non 2027-01-01..2027-01-31 00-24 impossible\n",
+    )
+    write_file("family.txt", text + "away 2027-01-12\n")
+    expect run_command(plan_next_week)
+      == out_of_reach("partly away: Sydney; no possible hour: Montreal")
+  })
+}
+
+test "a refusal goes by the search's first and last minutes" with scenarios {
+  with_example(() => {
+    write_file(
+      "family.txt",
+      """
+        household A
+        clock UTC+00:00
+        hours daily 09-10 0
+        away 2027-01-10
+        household B
+        clock UTC+00:00
+        hours sun 00-01 0
+        household C
+        clock UTC+00:00
+        hours daily 15-16 0
+        away 2027-01-08
+        """,
+    )
+    (from, reasons) = each(
+      ("08 23:59", "partly away: C; no possible hour: B"),
+      ("09 00:00", "no possible hour: B"),
+      ("09 00:01", "partly away: A"),
+    )
+    now = time.parse("2027-01-{from.replace(" ", "T")}:00Z") else panic("it's a time")
+    period = "1 day from 2027-01-{from} UTC"
+    expect run_command("plan --days 1 --now {now - 24h}")
+      == failure(1, "no call can reach everyone in the {period}; {reasons}; {advice}")
   })
 }
 
