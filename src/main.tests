@@ -1059,6 +1059,9 @@ test "the command agrees with the model when households mark dates and go away" 
     "partly away",
     "partly away, excused",
     "came while away",
+    "refused, naming partly away",
+    "refused, naming no possible hour",
+    "refused, naming partly away and no possible hour",
   ]
 
   expect kinds.filter(kind => seen.count(each => each == kind) < 20) == []

@@ -124,9 +124,20 @@ fn Home.points(self, start: Int) -> Int? {
   worst
 }
 
+fn search(from: Int, days: Int) -> List<Int> {
+  List.filled_by(days * 1440, minute => from + minute)
+}
+
+fn Home.is_partly_away(self, from: Int, days: Int) -> Bool {
+  search(from, days).any(time => @is_away(time))
+}
+
+fn Home.has_no_hour(self, from: Int, days: Int) -> Bool {
+  search(from, days).all(time => @points(time) is none)
+}
+
 fn Home.is_excused(self, from: Int, days: Int) -> Bool {
-  search = List.filled_by(days * 1440, minute => from + minute)
-  search.any(time => @is_away(time)) and search.all(time => @points(time) is none)
+  @is_partly_away(from, days) and @has_no_hour(from, days)
 }
 
 // These have the form of calls.json, and a household's id there is its name in lower case.
@@ -273,6 +284,29 @@ fn Family.plan_for_all(edit self, from: Int, days: Int, extra: Int?) -> Int {
   }
 
   best.size
+}
+
+// Says why these days have no plan.
+fn Family.refusal(self, from: Int, days: Int) -> Text {
+  var excused = List<Text>(), away = List<Text>(), busy = List<Text>()
+  for home in @homes {
+    match (home.is_partly_away(from, days), home.has_no_hour(from, days)) {
+      (true, true) => excused.push(home.name)
+      (true, false) => away.push(home.name)
+      (false, true) => busy.push(home.name)
+      (false, false) => {}
+    }
+  }
+
+  period = "{days.with_noun("day", "days")} from {utc(from)}"
+  if @homes.size - excused.size < 2 {
+    return "turns: too many households are away in the {period}: {excused.join(", ")}\n"
+  }
+
+  var text = "turns: no call can reach everyone in the {period}; "
+  if not away.is_empty() { text += "partly away: {away.join(", ")}; " }
+  if not busy.is_empty() { text += "no possible hour: {busy.join(", ")}; " }
+  text + "see `turns hours DATE`\n"
 }
 
 fn Family.invitation(self) -> Text {
@@ -458,7 +492,7 @@ fn Family.expect_command(
 ) {
   result = run_command("{command} --now {short_date(now)}T{face(now)}:00Z")
   expect (result.exit_code, words_by_line(result.stdout)) == (exit_code, words_by_line(output))
-  if exit_code == 0 { expect result.stderr == errors }
+  if exit_code == 0 or not errors.is_empty() { expect result.stderr == errors }
   saved = json.decode<Saved>(read_file("calls.json") else `{"calls":[]}`)
   expect saved.calls.map(call => Call { ..call, start: call.start - minutes_before_origin })
     == @calls
@@ -470,7 +504,12 @@ fn Family.expect_plan(edit self, command: Str, now: Int, from: Int, days: Int, e
   warnings = @strangers(first_number: next_number - 10)
     .map(id => "turns: {id} is in the record, but not in the family file\n")
   count = @plan(from, days, extra)
-  @expect_command(command, now, if count == 0 { 1 } else { 0 }, @invitation(), warnings.join(""))
+  if count == 0 {
+    @expect_command(command, now, 1, "", @refusal(from, days))
+  } else {
+    @expect_command(command, now, 0, @invitation(), warnings.join(""))
+  }
+
   count
 }
 
@@ -662,6 +701,12 @@ fn Family.notable_absences(self, from: Int, days: Int, count: Int) -> List<Text>
     seen.push("too many away")
   } else if excused > 0 {
     seen.push("{count} calls, without someone")
+  }
+
+  if count == 0 {
+    refusal = @refusal(from, days)
+    named = ["partly away", "no possible hour"].filter(reason => refusal.contains(reason))
+    seen.push("refused, naming {named.join(" and ")}")
   }
 
   for home in @homes.filter(each => each.is_away(from) != each.is_away(from + days * 1440 - 1)) {
