@@ -108,6 +108,12 @@ N is a whole number from 0 to 1,000,000. It's 0 by default, and isn't remembered
 
 They keep their points, and the times when they last spoke. One that comes anyway is recorded as an uninvited guest. If fewer than two households remain, `plan` refuses.
 
+If no call can reach those who remain, the refusal says who may be in the way:
+
+    turns: no call can reach everyone in the 7 days from 2027-01-08 08:00 UTC; partly away: Sydney; no possible hour: Montreal; see `turns hours DATE`
+
+"Partly away" means away for at least one minute of the search, and "no possible hour" means unable to come to a call starting at any minute of it. A part that would name nobody is left out.
+
 ### When a household is respelled or removed
 The record knows a household by its name, whatever its case. Change Montreal to Montréal, and it starts again with no points and no past calls. Nothing can tell that from a household that has left, so `plan` goes ahead, and warns on standard error:
 
@@ -150,7 +156,9 @@ The proofs cover any family and any record. They have these limits:
 - Fewer than two households remain once some are excused.
 - Neither one call nor two linked calls can reach them all.
 
-**Proved** of `plan`'s warning: the function that finds the missing households gives just those that came to one of the last ten calls and aren't in the family. That `plan` prints a line for each is only tested.
+**Proved** of the households that `plan` points out, though that it prints their names is only tested:
+- One counts as missing just when it came to one of the last ten calls, and isn't in the family file.
+- One counts as partly away, or as having no possible hour, just when it's [as described](#when-a-household-is-away).
 
 **Proved** of `invite`: it refuses just when no call is open, or when the family file no longer lets one of an open call's guests come, or the call runs past a guest's `through` day.
 
@@ -174,9 +182,9 @@ The proofs cover any family and any record. They have these limits:
 **Only tested:**
 - Reading the clocks, hours, ratings and dates from the family file, that no comment hides a line of it, and which names match.
 - Which values of `--extra` are refused, and that each command gets the right options, saved record and current time.
-- All printed text, including an invitation's guests, local times and points, and its line that names the excused.
+- All printed text, including an invitation's guests, local times and points, its line that names the excused, and whom `cancel` names as left out.
 - That a record from before `away` lines still opens, and that a plan which excuses nobody is saved in the same form.
 - That the changed record is the one that's saved, and that a damaged one is left alone.
 - That the record survives a kill, a power cut, a failing disk and two commands at once.
 
-A slow model, with its own calendar, checks what the whole command prints and saves for 1,200 generated families. Of those, 550 have `on` and `away` lines, 300 use `--extra`, and 200 rename households. They have zones on both sides of UTC and off the hour, ratings that vary by weekday, clocks that go forward and back, and searches of up to three days. They cancel calls and plan them again, and change their ratings between planning and recording. A search of 366 days, for 20 households with 5,000 past calls, takes about 4 seconds, and twice as long with `--extra`, which searches twice. Giving each household 900 `on` and `away` lines, some of them centuries long, adds less than a tenth of a second.
+A slow model, with its own calendar, checks what the whole command prints and saves for 1,400 generated families. Of those, 750 have `on` and `away` lines, 300 use `--extra`, and 200 rename households. They have zones on both sides of UTC and off the hour, ratings that vary by weekday, clocks that go forward and back, and searches of up to three days. They cancel calls and plan them again, and change their ratings between planning and recording. A search of 366 days, for 20 households with 5,000 past calls, takes about 4 seconds, and twice as long with `--extra`, which searches twice. Giving each household 900 `on` and `away` lines, some of them centuries long, adds less than a tenth of a second.

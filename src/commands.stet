@@ -280,8 +280,11 @@ pub fn plan(
     fail Refused { message: "too many households are away in the {period}: {excused.join(", ")}" }
   }
 
-  chosen = planner.choose(present, record, from, days, extra) else fail Refused {
-    message: "no call can reach everyone in the {period}; see `turns hours DATE`",
+  chosen = planner.choose(present, record, from, days, extra) else {
+    obstacles = reports.obstacles(present, from, days)
+    fail Refused {
+      message: "no call can reach everyone in the {period}{obstacles}; see `turns hours DATE`",
+    }
   }
 
   add_calls(edit record, present, chosen, Names.of(excused))

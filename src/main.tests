@@ -1048,7 +1048,7 @@ test "the command agrees with the model when households mark dates and go away" 
   set_time_limit(480s)
   var seen = List<Text>()
   with_example(() => {
-    for seed in 0..300 { seen.append(model.compare_with_model(seed, has_dates: true)) }
+    for seed in 0..500 { seen.append(model.compare_with_model(seed, has_dates: true)) }
   })
 
   kinds = [

@@ -530,17 +530,31 @@ pub spec fn is_out_of_reach(household: Household, from: Instant, days: Days) -> 
     and every minute in from..from + days * 24 * 60 { household.cost(minute) is none }
 }
 
+pub fn is_partly_away(household: Household, from: Instant, days: Days) -> Bool {
+  claim result == any minute in from..from + days * 24 * 60 { household.is_away_at(minute) }
+
+  for minute in from..from + days * clocks.minutes_per_day {
+    if household.is_away_at(minute) { return true }
+  }
+
+  false
+}
+
+pub fn has_no_possible_hour(household: Household, from: Instant, days: Days) -> Bool {
+  claim result == every minute in from..from + days * 24 * 60 { household.cost(minute) is none }
+
+  for minute in from..from + days * clocks.minutes_per_day {
+    if household.cost(minute) is not none { return false }
+  }
+
+  true
+}
+
 // Whether a search of these days goes ahead without this household.
 pub fn is_excused(household: Household, from: Instant, days: Days) -> Bool {
   claim result == is_out_of_reach(household, from, days)
 
-  var is_away = false
-  for minute in from..from + days * clocks.minutes_per_day {
-    if household.cost(minute) is not none { return false }
-    is_away = is_away or household.is_away_at(minute)
-  }
-
-  is_away
+  has_no_possible_hour(household, from, days) and is_partly_away(household, from, days)
 }
 
 // The plan's calls are priced right, and reach everyone.

@@ -71,6 +71,17 @@ pub fn link(family: [Household], first: Call, second: Call) -> Text {
 // Ends the invitations of a plan that went ahead without these households.
 pub fn excused(names: [Text]) -> Text { "Away, so not invited: {names.join(", ")}.\n" }
 
+// Names the households that may be why a search found no plan. Each part begins with a semicolon.
+pub fn obstacles(family: [Household], from: Instant, days: planner.Days) -> Text {
+  away = family.filter(each => planner.is_partly_away(each, from, days))
+  unable = family.filter(each => planner.has_no_possible_hour(each, from, days))
+  obstacle("partly away", away) + obstacle("no possible hour", unable)
+}
+
+fn obstacle(reason: Str, named: [Household]) -> Text {
+  if named.is_empty() { "" } else { "; {reason}: {named.map(each => each.name).join(", ")}" }
+}
+
 // Warns of each household that may have been respelled, or deleted by accident.
 pub fn missing(family: [Household], record: Record) -> List<Text> {
   record.missing_from(family).keys().map(id => "{id} is in the record, but not in the family file")
