@@ -1,7 +1,7 @@
 # Notes
 
 ## Open questions about the spec
-- May `--extra` spare a household by leaving apart a pair that has gone longer without speaking? Its ticket ranks the plans within the allowance by points and time alone, and doesn't mention rule 6. Rule 6 is kept, so the allowance only chooses among the linked calls that do best at bringing pairs together.
+None.
 
 ## Rules that must always hold
 1. Nobody is invited to a call if any minute of it falls when they're away, or in an hour that's impossible for them on that date, by their own clock.
@@ -11,11 +11,12 @@
 5. Among otherwise equal times, the household that has borne the most is spared.
 6. When the family has to split, the households that have gone longest without speaking are brought together first, whatever `--extra` allows.
 7. The record is never lost or half saved, even if the power fails or two people run the command at once.
-8. A family with no `on` or `away` lines gets the answers that it got before those lines existed, and its record still opens.
+8. If a family file with no `on` or `away` lines is accepted, it gets the times, guests and points that it got before those lines existed, and its record still opens.
 9. With `--extra N`, a plan never costs the family more than N points above the one that it would have had without the option. Two linked calls share one allowance.
 10. Paying more never puts more points on a household that has borne more than all the others in the plan.
-11. Without `--extra`, or with `--extra 0`, every answer is what it was before the option existed.
+11. Without `--extra`, or with `--extra 0`, a plan has the times, guests and points that it had before the option existed.
 12. No line of the family file is hidden by the comment before it.
+13. Warnings and the names in a refusal only inform. They never change the times or guests that `plan` chooses.
 
 ## Other rules
 - Without `--extra`, the points that households have borne only break ties. If one hour is always the cheapest, the same household keeps taking it.
