@@ -40,3 +40,24 @@ assert NAMES[-1] in turns("hours", "2027-01-09")
 # All have borne the same, so the largest allowance searches again and finds the same two times.
 again = turns("plan", "--days", "366", "--extra", "1000000", "--now", "2027-01-07T00:00:00Z")
 assert re.findall("from .* UTC", again) == re.findall("from .* UTC", invitation)
+
+# Every household is respelled, and two have no hour left. Each of the others is away only on the
+# search's last day, so the refusal has to look at the whole year for all of them.
+turns("cancel", str(PAST_CALLS + 3))
+turns("cancel", str(PAST_CALLS + 4))
+with open("family.txt") as family:
+    respelled = re.sub("household (.*)", r"household \1é", family.read())
+blocked = re.sub("(00-11|12-23) 1000000", "00-24 impossible", respelled)
+with open("family.txt", "w") as family:
+    family.write(blocked.replace("00-24 1000000", "00-24 1000000\naway 2028-01-08"))
+
+year = [os.environ["PROGRAM"], "plan", "--days", "366", "--now", "2027-01-07T00:00:00Z"]
+refused = subprocess.run(year, capture_output=True, text=True)
+away = ", ".join(f"{name}é" for name in NAMES[2:])
+assert refused.returncode == 1
+assert f"; partly away: {away}; no possible hour: home0é, home1é; see" in refused.stderr
+
+with open("family.txt", "w") as family:
+    family.write(respelled)
+warnings = subprocess.run(year, check=True, capture_output=True, text=True).stderr.splitlines()
+assert warnings == [f"turns: {name} is in the record, but not in the family file" for name in NAMES]
