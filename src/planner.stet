@@ -277,6 +277,8 @@ fn best_single(slots: [Slot], borne: [Int], budget: Int) -> Slot? {
   candidates = slots.filter(slot => slot.invites_everyone())
   burdens = candidates.map(slot => burden(slot.charges(), borne, budget))
   best = try burdens.find_min_by(each => each)
+
+  // The least burden belongs to the fairest call.
   prove every other in candidates { is_preferred(candidates[best], other, borne, budget) } by {
     (ours, theirs) = (candidates[best].charges(), other.charges())
     (least, rival) = (burden(ours, borne, budget), burden(theirs, borne, budget))
