@@ -162,19 +162,6 @@ spec fn has_borne_most(borne: [Int], household: Int) -> Bool {
     and every other in 0..borne.size { other == household or borne[other] < borne[household] }
 }
 
-// The chosen charges come to no more than the others. If they come to the same, they put no more on
-// a household that has borne more than all the rest.
-spec fn is_as_fair(chosen: [Int], other: [Int], borne: [Int]) -> Bool {
-  chosen.size == borne.size
-    and other.size == borne.size
-    and chosen.sum() <= other.sum()
-    and every household in 0..borne.size {
-      if chosen.sum() == other.sum() and has_borne_most(borne, household) {
-        chosen[household] <= other[household]
-      }
-    }
-}
-
 // What falls on the households that have borne just this much.
 spec fn share(charges: [Int], borne: [Int], level: Int) -> Int {
   range_list(0, borne.size)
@@ -206,9 +193,6 @@ fn charged_at_level(charges: [Int], borne: [Int], level: Int) -> Int {
   require charges.size == borne.size
 
   claim result == share(charges, borne, level)
-  claim every top in 0..borne.size {
-    if has_borne_most(borne, top) and borne[top] == level { result == charges[top] }
-  }
 
   var total = 0
   for household, charge in charges {
@@ -227,11 +211,6 @@ fn levels_of(borne: [Int]) -> List<Int> {
 
 fn burden(charges: [Int], borne: [Int], budget: Int) -> Burden {
   require charges.size == borne.size
-
-  claim result.0 == max(charges.sum(), budget) and result.1.size == borne.size
-  claim every top in 0..borne.size {
-    if has_borne_most(borne, top) { result.1[0] == charges[top] }
-  }
 
   claim is_burden_of(result, charges, borne, budget, levels_of(borne))
 
@@ -253,6 +232,17 @@ spec fn is_preferred(chosen: Slot, other: Slot, borne: [Int], budget: Int) -> Bo
     and (chosen.start <= other.start or is_fairer(chosen.charges(), other.charges(), borne, budget))
 }
 
+// With no budget, the preferred call costs the family no more than another. If they cost the same,
+// it puts no more on a household that has borne more than all the rest.
+pub proof fn ties_spare_who_bore_most(chosen: Slot, other: Slot, borne: [Int]) {
+  require chosen.costs.size == borne.size, other.costs.size == borne.size
+  require is_preferred(chosen, other, borne, 0)
+
+  spec (ours, theirs) = (chosen.charges(), other.charges())
+  claim ours.sum() <= theirs.sum()
+  claim if ours.sum() == theirs.sum() { are_no_harder(ours, theirs, borne) }
+}
+
 // Of equally good slots, this returns the first.
 fn best_single(slots: [Slot], borne: [Int], budget: Int) -> Slot? {
   require slots.all(slot => slot.costs.size == borne.size)
@@ -260,12 +250,6 @@ fn best_single(slots: [Slot], borne: [Int], budget: Int) -> Slot? {
 
   claim (result is none) == not slots.any(slot => slot.invites_everyone())
   claim if result is some(chosen) { slots.has(chosen) and chosen.invites_everyone() }
-  claim if budget == 0 and result is some(chosen) {
-    every slot in slots {
-      if slot.invites_everyone() { is_as_fair(chosen.charges(), slot.charges(), borne) }
-    }
-  }
-
   claim if result is some(chosen) {
     every slot in slots {
       if slot.invites_everyone() { is_preferred(chosen, slot, borne, budget) }
@@ -573,45 +557,21 @@ pub spec fn is_valid(plan: Plan, family: [Household]) -> Bool {
 // Returns the best plan, if the family is as happy with any total up to the budget. It's none if no
 // plan that starts in these days can reach everyone.
 fn best_plan(family: [Household], record: Record, from: Instant, days: Days, budget: Int) -> Plan? {
-  claim if result is some(plan) {
-    every call in plan.calls() {
-      is_priced_right(family, call) and from <= call.start < from + days * clocks.minutes_per_day
-    }
-  }
-
-  // Nobody is invited for even a minute of an impossible hour.
-  claim if result is some(plan) {
-    every call in plan.calls() {
-      every index in 0..family.size {
-        if call.invites(index) {
-          every minute in call.start..call.start + 60 {
-            family[index].rating_at(minute) is not none
-          }
-        }
-      }
-    }
-  }
-
-  // Nobody is left out, and the family is only split if it has to be.
-  claim if result is some(:single(call)) {
-    every index in 0..family.size { call.invites(index) }
-  }
-
-  claim if result is some(:linked(first, second)) {
-    reach_everyone(first, second) and first.start + 60 <= second.start <= first.start + 24 * 60
-  }
-
   claim if result is some(plan) { is_valid(plan, family) }
 
+  // A call starts in these days, and on the hour for somebody.
+  claim if result is some(plan) {
+    every call in plan.calls() {
+      from <= call.start < from + days * clocks.minutes_per_day
+        and is_on_the_hour(family, call.start)
+    }
+  }
+
+  // The family is only split if it has to be.
   claim every start in from..from + days * clocks.minutes_per_day {
     if is_on_the_hour(family, start) and family.all(each => each.cost(start) is not none) {
       result is some(:single(_))
     }
-  }
-
-  // A call starts on the hour for somebody.
-  claim if result is some(plan) {
-    every call in plan.calls() { is_on_the_hour(family, call.start) }
   }
 
   // There's a plan whenever two linked calls would reach everyone.
@@ -623,17 +583,7 @@ fn best_plan(family: [Household], record: Record, from: Instant, days: Days, bud
     }
   }
 
-  // With no budget, no other hour that suits everyone is cheaper, or as cheap and kinder to who has
-  // borne the most.
-  claim if budget == 0 and result is some(:single(call)) {
-    every start in from..from + days * clocks.minutes_per_day {
-      if is_on_the_hour(family, start) and slot_at(family, start).invites_everyone() {
-        is_as_fair(call.charges(), slot_at(family, start).charges(), borne_by(family, record))
-      }
-    }
-  }
-
-  // The whole order of preferences holds among those hours.
+  // The order of preferences holds among the hours that suit everyone.
   claim if result is some(:single(call)) {
     every start in from..from + days * clocks.minutes_per_day {
       if is_on_the_hour(family, start) and slot_at(family, start).invites_everyone() {
@@ -664,19 +614,7 @@ fn best_plan(family: [Household], record: Record, from: Instant, days: Days, bud
 
   slots = slots_in(family, from, days)
   borne = borne_by(family, record)
-  if best_single(slots, borne, budget) is some(call) {
-    // The call is as fair as any slot, and every hour that the claims speak of has a slot.
-    prove every start in from..from + days * clocks.minutes_per_day {
-      if budget == 0
-          and is_on_the_hour(family, start)
-          and slot_at(family, start).invites_everyone() {
-        is_as_fair(call.charges(), slot_at(family, start).charges(), borne)
-      }
-    }
-
-    return :single(call)
-  }
-
+  if best_single(slots, borne, budget) is some(call) { return :single(call) }
   best_linked(slots, borne, budget, pairs(family, record))
 }
 
