@@ -1,9 +1,10 @@
 // What each command does to the record, and what it tells the user.
 import ./clocks { Instant, Minute }
 import ./households { Household, Id, Points, Start }
-import ./planner { Days, Extra, Slot }
+import ./planner { Extra, Slot }
 import ./records { Call, Names, Record }
 import ./reports
+import ./searches { Days, Search }
 
 // The request made sense, but can't be carried out as things stand.
 pub data Refused { message: Text }
@@ -132,15 +133,14 @@ pub fn hours(family: [Household], day_start: Instant) -> Text {
 }
 
 // Returns the households that a plan has to reach, and the names of the others.
-fn roll_call(family: [Household], from: Instant, days: Days) -> (List<Household>, List<Text>) {
+fn roll_call(family: [Household], search: Search) -> (List<Household>, List<Text>) {
   proved require households.have_distinct_ids(family)
 
-  claim identical(result.0, family.filter(each => not planner.is_excused(each, from, days)))
-  claim result.1
-    == family.filter(each => planner.is_excused(each, from, days)).map(each => each.name)
+  claim identical(result.0, family.filter(each => not planner.is_excused(each, search)))
+  claim result.1 == family.filter(each => planner.is_excused(each, search)).map(each => each.name)
   claim households.have_distinct_ids(result.0)
   claim every household in family {
-    if planner.is_out_of_reach(household, from, days) {
+    if planner.is_out_of_reach(household, search) {
       result.1.has(household.name)
     } else {
       result.0.has(household)
@@ -152,7 +152,7 @@ fn roll_call(family: [Household], from: Instant, days: Days) -> (List<Household>
 
   var present = List<Household>(), excused = List<Text>()
   for household in family {
-    if planner.is_excused(household, from, days) {
+    if planner.is_excused(household, search) {
       excused.push(household.name)
     } else {
       present.push(household)
@@ -172,15 +172,16 @@ pub fn plan(
 ) -> Text {
   proved require households.have_distinct_ids(family)
 
-  // The calls that the planner chose are added as open calls, and no other call changes.
   spec before = (old record).calls
+  spec search = Search { from: search_start(first_day, now), days }
+
+  // The calls that the planner chose are added as open calls, and no other call changes.
   claim if succeeds {
     before.size < record.calls.size and identical(record.calls[..before.size], before)
   }
 
   claim if succeeds {
-    spec start = search_start(first_day, now)
-    planner.choose(roll_call(family, start, days).0, old record, start, days, extra) is some(chosen)
+    planner.choose(roll_call(family, search).0, old record, search, extra) is some(chosen)
       and record.calls[before.size..].size == chosen.calls().size
       and every index, call in record.calls[before.size..] {
         call.start == chosen.calls()[index].start
@@ -228,22 +229,22 @@ pub fn plan(
 
   // Nobody is left out, unless they're excused.
   claim if succeeds {
-    spec (present, _) = roll_call(family, search_start(first_day, now), days)
+    spec (present, _) = roll_call(family, search)
     reach_everyone(record.calls[before.size..], present)
   }
 
   // A household that's on no call is away and couldn't have come, and every call names it.
   claim if succeeds {
-    spec (start, added) = (search_start(first_day, now), record.calls[before.size..])
+    spec added = record.calls[before.size..]
     every household in family {
       is_invited(added, household)
-        or (planner.is_out_of_reach(household, start, days) and is_named(added, household))
+        or (planner.is_out_of_reach(household, search) and is_named(added, household))
     }
   }
 
   // Each call names just the excused, in the family's order.
   claim if succeeds {
-    spec (_, names) = roll_call(family, search_start(first_day, now), days)
+    spec (_, names) = roll_call(family, search)
     every call in record.calls[before.size..] { (call.excused else []) == names }
   }
 
@@ -254,11 +255,10 @@ pub fn plan(
   // many are away or there's no plan. A refusal changes nothing.
   claim succeeds
     == (before.all(call => call.came is not none)
-      and search_start(first_day, now) returns start
-      and (every each in family { each.knows_times(start, start + days * 24 * 60 + 59) })
-      and roll_call(family, start, days).0.size >= 2
-      and planner.choose(roll_call(family, start, days).0, old record, start, days, extra)
-        is not none)
+      and search_start(first_day, now) returns _
+      and (every each in family { each.knows_times(search.from, search.until() + 59) })
+      and roll_call(family, search).0.size >= 2
+      and planner.choose(roll_call(family, search).0, old record, search, extra) is not none)
   claim if fails { identical(record, old record) }
 
   // Until an open call is settled, we don't know who has borne the most.
@@ -268,20 +268,20 @@ pub fn plan(
     }
   }
 
-  from = search_start(first_day, now)
-  last_start = from + days * clocks.minutes_per_day - 1
+  search = Search { from: search_start(first_day, now), days }
+  last_start = search.until() - 1
   for household in family {
-    check_clock_table(household, from, last_start + households.call_minutes)
+    check_clock_table(household, search.from, last_start + households.call_minutes)
   }
 
-  period = "{days.with_noun("day", "days")} from {clocks.utc_text(from)}"
-  (present, excused) = roll_call(family, from, days)
+  period = search.period()
+  (present, excused) = roll_call(family, search)
   if present.size < 2 {
     fail Refused { message: "too many households are away in the {period}: {excused.join(", ")}" }
   }
 
-  chosen = planner.choose(present, record, from, days, extra) else {
-    obstacles = reports.obstacles(present, from, days)
+  chosen = planner.choose(present, record, search, extra) else {
+    obstacles = reports.obstacles(present, search)
     fail Refused {
       message: "no call can reach everyone in the {period}{obstacles}; see `turns hours DATE`",
     }

@@ -11,6 +11,7 @@ import ./households { Household }
 import ./planner
 import ./records { Record }
 import ./reports
+import ./searches
 
 // Chooses the next family call across time zones, and remembers who came.
 data Options {
@@ -30,7 +31,7 @@ type Command =
 
 data PlanOptions {
   from: time.Date?,          // the first UTC day to look at (default: 24 hours from now)
-  days: planner.Days = 7,    // how many days to look at
+  days: searches.Days = 7,   // how many days to look at
   extra: planner.Extra = 0,  // pay up to N more points, to spare those who have borne the most
 }
 
@@ -135,11 +136,11 @@ fn run(options: Options) -> Answer {
   moment = current_moment(options)
   now = minute_of(moment)
   match options.command {
-    :plan(search) => {
-      first_day: Instant? = if search.from is some(date) { start_of(date) } else { none }
+    :plan(how) => {
+      first_day: Instant? = if how.from is some(date) { start_of(date) } else { none }
       change_record(path, (edit record) => {
         warnings = reports.missing(family, record)
-        output = commands.plan(edit record, family, moment, first_day, search.days, search.extra)
+        output = commands.plan(edit record, family, moment, first_day, how.days, how.extra)
         Answer { output, warnings }
       })
     }

@@ -1,11 +1,10 @@
 // Chooses the next call. Lists here have an item for each household, in the family file's order.
 part proofs/allowance, proofs/ranking
 
-import ./clocks { Instant }
+import ./clocks
 import ./households { Household, Points, Start }
 import ./records { Record }
-
-pub type Days = Int where 1 <= it <= 366
+import ./searches { Search }
 
 // How many more points the family will pay in total, to spare those who have borne the most.
 pub type Extra = Int where 0 <= it <= 1_000_000
@@ -137,20 +136,20 @@ spec fn are_in_order(slots: [Slot]) -> Bool {
   }
 }
 
-// Lists, in order, the times in these days that are on the hour for at least one household.
-fn slots_in(family: [Household], from: Instant, days: Days) -> List<Slot> {
+// Lists, in order, the times in the search that are on the hour for at least one household.
+fn slots_in(family: [Household], search: Search) -> List<Slot> {
   claim are_in_order(result)
   claim every slot in result { is_on_the_hour(family, slot.start) }
   claim every slot in result {
-    is_priced_right(family, slot) and from <= slot.start < from + days * clocks.minutes_per_day
+    is_priced_right(family, slot) and search.from <= slot.start < search.until()
   }
 
-  claim every start in from..from + days * clocks.minutes_per_day {
+  claim every start in search.from..search.until() {
     if is_on_the_hour(family, start) { result.has(slot_at(family, start)) }
   }
 
   var slots = List<Slot>()
-  for start in from..from + days * clocks.minutes_per_day {
+  for start in search.from..search.until() {
     if is_on_the_hour(family, start) { slots.push(slot_at(family, start)) }
   }
 
@@ -510,37 +509,37 @@ fn borne_by(family: [Household], record: Record) -> List<Int> {
 }
 
 // It's away for some minute of the search, and couldn't come to a call that starts at any.
-pub spec fn is_out_of_reach(household: Household, from: Instant, days: Days) -> Bool {
+pub spec fn is_out_of_reach(household: Household, search: Search) -> Bool {
   opaque
-  (any minute in from..from + days * 24 * 60 { household.is_away_at(minute) })
-    and every minute in from..from + days * 24 * 60 { household.cost(minute) is none }
+  (any minute in search.from..search.until() { household.is_away_at(minute) })
+    and every minute in search.from..search.until() { household.cost(minute) is none }
 }
 
-pub fn is_partly_away(household: Household, from: Instant, days: Days) -> Bool {
-  claim result == any minute in from..from + days * 24 * 60 { household.is_away_at(minute) }
+pub fn is_partly_away(household: Household, search: Search) -> Bool {
+  claim result == any minute in search.from..search.until() { household.is_away_at(minute) }
 
-  for minute in from..from + days * clocks.minutes_per_day {
+  for minute in search.from..search.until() {
     if household.is_away_at(minute) { return true }
   }
 
   false
 }
 
-pub fn has_no_possible_hour(household: Household, from: Instant, days: Days) -> Bool {
-  claim result == every minute in from..from + days * 24 * 60 { household.cost(minute) is none }
+pub fn has_no_possible_hour(household: Household, search: Search) -> Bool {
+  claim result == every minute in search.from..search.until() { household.cost(minute) is none }
 
-  for minute in from..from + days * clocks.minutes_per_day {
+  for minute in search.from..search.until() {
     if household.cost(minute) is not none { return false }
   }
 
   true
 }
 
-// Whether a search of these days goes ahead without this household.
-pub fn is_excused(household: Household, from: Instant, days: Days) -> Bool {
-  claim result == is_out_of_reach(household, from, days)
+// Whether the search goes ahead without this household.
+pub fn is_excused(household: Household, search: Search) -> Bool {
+  claim result == is_out_of_reach(household, search)
 
-  has_no_possible_hour(household, from, days) and is_partly_away(household, from, days)
+  has_no_possible_hour(household, search) and is_partly_away(household, search)
 }
 
 // The plan's calls are priced right, and reach everyone.
@@ -555,28 +554,27 @@ pub spec fn is_valid(plan: Plan, family: [Household]) -> Bool {
 }
 
 // Returns the best plan, if the family is as happy with any total up to the budget. It's none if no
-// plan that starts in these days can reach everyone.
-fn best_plan(family: [Household], record: Record, from: Instant, days: Days, budget: Int) -> Plan? {
+// plan that starts in the search can reach everyone.
+fn best_plan(family: [Household], record: Record, search: Search, budget: Int) -> Plan? {
   claim if result is some(plan) { is_valid(plan, family) }
 
-  // A call starts in these days, and on the hour for somebody.
+  // A call starts in the search, and on the hour for somebody.
   claim if result is some(plan) {
     every call in plan.calls() {
-      from <= call.start < from + days * clocks.minutes_per_day
-        and is_on_the_hour(family, call.start)
+      search.from <= call.start < search.until() and is_on_the_hour(family, call.start)
     }
   }
 
   // The family is only split if it has to be.
-  claim every start in from..from + days * clocks.minutes_per_day {
+  claim every start in search.from..search.until() {
     if is_on_the_hour(family, start) and family.all(each => each.cost(start) is not none) {
       result is some(:single(_))
     }
   }
 
   // There's a plan whenever two linked calls would reach everyone.
-  claim every early in from..from + days * clocks.minutes_per_day {
-    every late in early..from + days * clocks.minutes_per_day {
+  claim every early in search.from..search.until() {
+    every late in early..search.until() {
       if is_on_the_hour(family, early) and is_on_the_hour(family, late) {
         if could_link(slot_at(family, early), slot_at(family, late)) { result is not none }
       }
@@ -585,7 +583,7 @@ fn best_plan(family: [Household], record: Record, from: Instant, days: Days, bud
 
   // The order of preferences holds among the hours that suit everyone.
   claim if result is some(:single(call)) {
-    every start in from..from + days * clocks.minutes_per_day {
+    every start in search.from..search.until() {
       if is_on_the_hour(family, start) and slot_at(family, start).invites_everyone() {
         is_preferred(call, slot_at(family, start), borne_by(family, record), budget)
       }
@@ -594,8 +592,8 @@ fn best_plan(family: [Household], record: Record, from: Instant, days: Days, bud
 
   // And it holds among all the calls that could be linked.
   claim if result is some(:linked(first, second)) {
-    every early in from..from + days * clocks.minutes_per_day {
-      every late in early..from + days * clocks.minutes_per_day {
+    every early in search.from..search.until() {
+      every late in early..search.until() {
         spec other = (slot_at(family, early), slot_at(family, late))
         if is_on_the_hour(family, early)
             and is_on_the_hour(family, late)
@@ -612,7 +610,7 @@ fn best_plan(family: [Household], record: Record, from: Instant, days: Days, bud
     }
   }
 
-  slots = slots_in(family, from, days)
+  slots = slots_in(family, search)
   borne = borne_by(family, record)
   if best_single(slots, borne, budget) is some(call) { return :single(call) }
   best_linked(slots, borne, budget, pairs(family, record))
@@ -626,24 +624,18 @@ spec fn are_no_harder(these: [Int], those: [Int], borne: [Int]) -> Bool {
 }
 
 // Returns the plan that best spares those who have borne the most, for at most `extra` points more
-// than the usual plan. It's none if no plan that starts in these days can reach everyone.
-pub fn choose(
-  family: [Household],
-  record: Record,
-  from: Instant,
-  days: Days,
-  extra: Extra = 0,
-) -> Plan? {
+// than the usual plan. It's none if no plan that starts in the search can reach everyone.
+pub fn choose(family: [Household], record: Record, search: Search, extra: Extra = 0) -> Plan? {
   claim if result is some(plan) { is_valid(plan, family) }
   claim if result is some(plan) {
-    every call in plan.calls() { from <= call.start < from + days * clocks.minutes_per_day }
+    every call in plan.calls() { search.from <= call.start < search.until() }
   }
 
   // With no allowance it's the usual plan, and otherwise it's the best for that much more.
-  spec without = best_plan(family, record, from, days, 0)
+  spec without = best_plan(family, record, search, 0)
   claim if extra == 0 { result == without }
   claim if extra > 0 and without is some(was) {
-    result == best_plan(family, record, from, days, was.charges(family.size).sum() + extra)
+    result == best_plan(family, record, search, was.charges(family.size).sum() + extra)
   }
 
   // An allowance doesn't change whether there's a plan, or how many calls it has.
@@ -659,11 +651,11 @@ pub fn choose(
     are_no_harder(plan.charges(family.size), was.charges(family.size), borne_by(family, record))
   }
 
-  usual = try best_plan(family, record, from, days, budget: 0)
+  usual = try best_plan(family, record, search, budget: 0)
   if extra == 0 { return usual }
   budget = usual.total() + extra
-  chosen = best_plan(family, record, from, days, budget)
-  proof budgets_compare(family, record, from, days, 0, budget)
+  chosen = best_plan(family, record, search, budget)
+  proof budgets_compare(family, record, search, 0, budget)
   chosen
 }
 
@@ -671,21 +663,20 @@ pub fn choose(
 pub proof fn paying_more_is_no_harder(
   family: [Household],
   record: Record,
-  from: Instant,
-  days: Days,
+  search: Search,
   less: Extra,
   more: Extra,
 ) {
   require less <= more
 
-  claim if choose(family, record, from, days, less) returns some(cheap)
-      and choose(family, record, from, days, more) returns some(dear) {
+  claim if choose(family, record, search, less) returns some(cheap)
+      and choose(family, record, search, more) returns some(dear) {
     are_no_harder(dear.charges(family.size), cheap.charges(family.size), borne_by(family, record))
   }
 
   if less > 0
-      and choose(family, record, from, days, more) returns _
-      and best_plan(family, record, from, days, 0) is some(usual) {
-    budgets_compare(family, record, from, days, usual.total() + less, usual.total() + more)
+      and choose(family, record, search, more) returns _
+      and best_plan(family, record, search, 0) is some(usual) {
+    budgets_compare(family, record, search, usual.total() + less, usual.total() + more)
   }
 }

@@ -26,7 +26,8 @@ fn having_borne(totals: [(Text, Points)]) -> Record {
 
 // Plans for one day, and returns the time of each call in UTC.
 fn chosen_times(family: [Household], record: Record, extra: Extra = 0) -> List<Text> {
-  plan = choose(family, record, at("2027-01-09 00:00"), 1, extra) else return []
+  plan =
+    choose(family, record, Search { from: at("2027-01-09 00:00"), days: 1 }, extra) else return []
   plan.calls().map(call => clocks.time_text(call.start))
 }
 
@@ -68,7 +69,8 @@ test "the example family takes turns" {
   var record = Record(), times = List<Text>()
   for week in 0..4 {
     from = at("2027-01-09 00:00") + week * 7 * clocks.minutes_per_day
-    some(:single(call)) = choose(family, record, from, 7) else panic("weekends suit everyone")
+    some(:single(call)) =
+      choose(family, record, Search { from, days: 7 }) else panic("weekends suit everyone")
     times.push(clocks.time_text(call.start))
     came = List.filled_by(4, index => (family[index].id(), call.charge(index)))
     record.add_past(call.start, came)
@@ -96,7 +98,8 @@ test "linked calls start at most 24 hours apart" {
       + "household b\nclock UTC+00:00\nhours sat 08-09 0\n"
       + "household c\nclock UTC+00:00\nhours sun {hours} 0"
   )
-  expect (choose(family, Record(), at("2027-01-09 00:00"), 2) is none) == (hours == "09-10")
+  weekend = Search { from: at("2027-01-09 00:00"), days: 2 }
+  expect (choose(family, Record(), weekend) is none) == (hours == "09-10")
 }
 
 test "the pair that has waited longest is brought together, even if it costs more" {
@@ -167,7 +170,7 @@ fn is_excused_with(lines: Str, from: Str) -> Bool {
   family = family_file.parse(
     "household a\nclock UTC+00:00\n{lines}\nhousehold b\nclock UTC+00:00\nhours daily 00-24 0"
   )
-  is_excused(family[0], at(from), 1)
+  is_excused(family[0], Search { from: at(from), days: 1 })
 }
 
 test "a household is only excused if it's away for a minute of the search" {

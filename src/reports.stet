@@ -4,6 +4,7 @@ import ./clocks { Instant }
 import ./households { Household, Points }
 import ./planner
 import ./records { Call, Record }
+import ./searches { Search }
 
 fn points_text(points: Points?) -> Text {
   if points is some(amount) { "{amount}" } else { "-" }
@@ -72,9 +73,9 @@ pub fn link(family: [Household], first: Call, second: Call) -> Text {
 pub fn excused(names: [Text]) -> Text { "Away, so not invited: {names.join(", ")}.\n" }
 
 // Names the households that may be why a search found no plan. Each part begins with a semicolon.
-pub fn obstacles(family: [Household], from: Instant, days: planner.Days) -> Text {
-  away = family.filter(each => planner.is_partly_away(each, from, days))
-  unable = family.filter(each => planner.has_no_possible_hour(each, from, days))
+pub fn obstacles(family: [Household], search: Search) -> Text {
+  away = family.filter(each => planner.is_partly_away(each, search))
+  unable = family.filter(each => planner.has_no_possible_hour(each, search))
   obstacle("partly away", away) + obstacle("no possible hour", unable)
 }
 

@@ -10,16 +10,9 @@ proof fn fair_within_budget(chosen: [Int], other: [Int], borne: [Int], budget: I
 }
 
 // The best plans for two budgets were each other's rivals, so neither beats the other.
-proof fn budgets_compare(
-  family: [Household],
-  record: Record,
-  from: Instant,
-  days: Days,
-  low: Int,
-  high: Int,
-) {
-  claim if best_plan(family, record, from, days, low) returns one
-      and best_plan(family, record, from, days, high) returns other {
+proof fn budgets_compare(family: [Household], record: Record, search: Search, low: Int, high: Int) {
+  claim if best_plan(family, record, search, low) returns one
+      and best_plan(family, record, search, high) returns other {
     (one is none) == (other is none)
       and if one is some(cheap) and other is some(dear) {
         spec (was, now) = (cheap.charges(family.size), dear.charges(family.size))
@@ -30,8 +23,8 @@ proof fn budgets_compare(
       }
   }
 
-  if best_plan(family, record, from, days, low) returns some(cheap)
-      and best_plan(family, record, from, days, high) returns some(dear) {
+  if best_plan(family, record, search, low) returns some(cheap)
+      and best_plan(family, record, search, high) returns some(dear) {
     (was, now) = (cheap.charges(family.size), dear.charges(family.size))
     (borne, waiting) = (borne_by(family, record), pairs(family, record))
     if cheap is :single(call) and dear is :single(rival) {
