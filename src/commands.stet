@@ -5,6 +5,7 @@ import ./planner { Extra, Slot }
 import ./records { Call, Names, Record }
 import ./reports
 import ./searches { Days, Search }
+import ./excuses
 
 // The request made sense, but can't be carried out as things stand.
 pub data Refused { message: Text }
@@ -132,36 +133,6 @@ pub fn hours(family: [Household], day_start: Instant) -> Text {
   reports.hours(family, day_start)
 }
 
-// Returns the households that a plan has to reach, and the names of the others.
-fn roll_call(family: [Household], search: Search) -> (List<Household>, List<Text>) {
-  proved require households.have_distinct_ids(family)
-
-  claim identical(result.0, family.filter(each => not planner.is_excused(each, search)))
-  claim result.1 == family.filter(each => planner.is_excused(each, search)).map(each => each.name)
-  claim households.have_distinct_ids(result.0)
-  claim every household in family {
-    if planner.is_out_of_reach(household, search) {
-      result.1.has(household.name)
-    } else {
-      result.0.has(household)
-    }
-  }
-
-  // Without `away` lines nobody is excused, whatever is impossible.
-  claim if family.all(each => each.calendar.trips.is_empty()) { identical(result.0, family) }
-
-  var present = List<Household>(), excused = List<Text>()
-  for household in family {
-    if planner.is_excused(household, search) {
-      excused.push(household.name)
-    } else {
-      present.push(household)
-    }
-  }
-
-  (present, excused)
-}
-
 pub fn plan(
   edit record: Record,
   family: [Household],
@@ -181,7 +152,7 @@ pub fn plan(
   }
 
   claim if succeeds {
-    planner.choose(roll_call(family, search).0, old record, search, extra) is some(chosen)
+    planner.choose(excuses.roll_call(family, search).0, old record, search, extra) is some(chosen)
       and record.calls[before.size..].size == chosen.calls().size
       and every index, call in record.calls[before.size..] {
         call.start == chosen.calls()[index].start
@@ -229,7 +200,7 @@ pub fn plan(
 
   // Nobody is left out, unless they're excused.
   claim if succeeds {
-    spec (present, _) = roll_call(family, search)
+    spec (present, _) = excuses.roll_call(family, search)
     reach_everyone(record.calls[before.size..], present)
   }
 
@@ -238,13 +209,13 @@ pub fn plan(
     spec added = record.calls[before.size..]
     every household in family {
       is_invited(added, household)
-        or (planner.is_out_of_reach(household, search) and is_named(added, household))
+        or (excuses.should_be_excused(household, search) and is_named(added, household))
     }
   }
 
   // Each call names just the excused, in the family's order.
   claim if succeeds {
-    spec (_, names) = roll_call(family, search)
+    spec (_, names) = excuses.roll_call(family, search)
     every call in record.calls[before.size..] { (call.excused else []) == names }
   }
 
@@ -257,8 +228,9 @@ pub fn plan(
     == (before.all(call => call.came is not none)
       and search_start(first_day, now) returns _
       and (every each in family { each.knows_times(search.from, search.until() + 59) })
-      and roll_call(family, search).0.size >= 2
-      and planner.choose(roll_call(family, search).0, old record, search, extra) is not none)
+      and excuses.roll_call(family, search).0.size >= 2
+      and planner.choose(excuses.roll_call(family, search).0, old record, search, extra)
+        is not none)
   claim if fails { identical(record, old record) }
 
   // Until an open call is settled, we don't know who has borne the most.
@@ -275,7 +247,7 @@ pub fn plan(
   }
 
   period = search.period()
-  (present, excused) = roll_call(family, search)
+  (present, excused) = excuses.roll_call(family, search)
   if present.size < 2 {
     fail Refused { message: "too many households are away in the {period}: {excused.join(", ")}" }
   }

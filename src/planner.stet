@@ -508,40 +508,6 @@ fn borne_by(family: [Household], record: Record) -> List<Int> {
   family.map(household => record.borne(household.id()))
 }
 
-// It's away for some minute of the search, and couldn't come to a call that starts at any.
-pub spec fn is_out_of_reach(household: Household, search: Search) -> Bool {
-  opaque
-  (any minute in search.from..search.until() { household.is_away_at(minute) })
-    and every minute in search.from..search.until() { household.cost(minute) is none }
-}
-
-pub fn is_partly_away(household: Household, search: Search) -> Bool {
-  claim result == any minute in search.from..search.until() { household.is_away_at(minute) }
-
-  for minute in search.from..search.until() {
-    if household.is_away_at(minute) { return true }
-  }
-
-  false
-}
-
-pub fn has_no_possible_hour(household: Household, search: Search) -> Bool {
-  claim result == every minute in search.from..search.until() { household.cost(minute) is none }
-
-  for minute in search.from..search.until() {
-    if household.cost(minute) is not none { return false }
-  }
-
-  true
-}
-
-// Whether the search goes ahead without this household.
-pub fn is_excused(household: Household, search: Search) -> Bool {
-  claim result == is_out_of_reach(household, search)
-
-  has_no_possible_hour(household, search) and is_partly_away(household, search)
-}
-
 // The plan's calls are priced right, and reach everyone.
 pub spec fn is_valid(plan: Plan, family: [Household]) -> Bool {
   match plan {

@@ -5,6 +5,7 @@ import ./households { Household, Points }
 import ./planner
 import ./records { Call, Record }
 import ./searches { Search }
+import ./excuses
 
 fn points_text(points: Points?) -> Text {
   if points is some(amount) { "{amount}" } else { "-" }
@@ -74,8 +75,8 @@ pub fn excused(names: [Text]) -> Text { "Away, so not invited: {names.join(", ")
 
 // Names the households that may be why a search found no plan. Each part begins with a semicolon.
 pub fn obstacles(family: [Household], search: Search) -> Text {
-  away = family.filter(each => planner.is_partly_away(each, search))
-  unable = family.filter(each => planner.has_no_possible_hour(each, search))
+  away = family.filter(each => excuses.is_partly_away(each, search))
+  unable = family.filter(each => excuses.has_no_possible_hour(each, search))
   obstacle("partly away", away) + obstacle("no possible hour", unable)
 }
 
