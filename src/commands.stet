@@ -1,11 +1,12 @@
 // What each command does to the record, and what it tells the user.
 import ./clocks { Instant, Minute }
+import ./excuses
 import ./households { Household, Id, Points, Start }
-import ./planner { Extra, Slot }
+import ./planner { Extra }
 import ./records { Call, Names, Record }
 import ./reports
 import ./searches { Days, Search }
-import ./excuses
+import ./timetable { Slot }
 
 // The request made sense, but can't be carried out as things stand.
 pub data Refused { message: Text }
@@ -19,7 +20,7 @@ spec fn are_right_guests(invited: Map<Id, Points>, family: [Household], start: S
 }
 
 fn guest_list(family: [Household], call: Slot) -> Map<Id, Points> {
-  proved require households.have_distinct_ids(family) and planner.is_priced_right(family, call)
+  proved require households.have_distinct_ids(family) and timetable.is_priced_right(family, call)
 
   claim are_right_guests(result, family, call.start)
 

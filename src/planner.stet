@@ -1,21 +1,16 @@
 // Chooses the next call. Lists here have an item for each household, in the family file's order.
 part proofs/allowance, proofs/ranking
 
-import ./clocks
-import ./households { Household, Points, Start }
+import ./households { Household }
+import ./pairs { Pair, are_longest_first }
 import ./records { Record }
 import ./searches { Search }
+import ./timetable { Link, Slot, are_in_order, could_link, is_on_the_hour, slot_at }
 
 // How many more points the family will pay in total, to spare those who have borne the most.
 pub type Extra = Int where 0 <= it <= 1_000_000
 
-// A time for a call. Every household that has a cost for it would be invited.
-pub data Slot { start: Start, costs: List<Points?> }
-
 pub type Plan = single(Slot) | linked(Slot, Slot)
-
-// Two households, by their positions in the family.
-pub data Pair { a: Size, b: Size, last_spoke: Start? }
 
 // What a plan asks of the family. The lesser of two is the better: first by the total of its
 // points, and then by the points that fall on those who have borne the most, the next most and
@@ -28,16 +23,6 @@ type Burden = (Int, List<Int>)
 // each pair that would be left apart, greatest first, so no saving of points can keep the same two
 // from ever speaking.
 type Score = (List<Int>, Burden)
-
-// Two calls, the earlier first.
-type Link = (Slot, Slot)
-
-pub fn Slot.invites(self, household: Int) -> Bool { @costs[household] is not none }
-
-fn Slot.invites_everyone(self) -> Bool { @costs.all(cost => cost is not none) }
-
-// A household that isn't invited pays nothing.
-fn Slot.charge(self, household: Int) -> Points { @costs[household] else 0 }
 
 pub fn Plan.calls(self) -> List<Slot> {
   match self {
@@ -64,96 +49,6 @@ fn Plan.total(self) -> Int {
     :single(call) => call.charges().sum()
     :linked(first, second) => first.charges().sum() + second.charges().sum()
   }
-}
-
-// The longer a pair has gone without speaking, the greater this is.
-fn Pair.urgency(self) -> Int {
-  if @last_spoke is some(start) { -start } else { 1 }
-}
-
-// When the pair's silence began. Never having spoken counts as earlier than any call.
-spec fn Pair.silent_since(self) -> Int {
-  if @last_spoke is some(start) { start } else { -1 }
-}
-
-spec fn are_longest_first(waiting: [Pair]) -> Bool {
-  waiting.sorted((one, other) => one.silent_since() < other.silent_since())
-}
-
-spec fn lists(waiting: [Pair], a: Int, b: Int) -> Bool {
-  any pair in waiting { pair.a == a and pair.b == b }
-}
-
-// Lists every pair of households, beginning with those that have gone longest without speaking.
-pub fn pairs(family: [Household], record: Record) -> List<Pair> {
-  claim are_longest_first(result)
-  claim every pair in result {
-    pair.a < pair.b < family.size
-      and pair.last_spoke == record.last_spoke(family[pair.a].id(), family[pair.b].id())
-  }
-
-  // Each pair is there, and only once.
-  claim every a in 0..family.size {
-    every b in a + 1..family.size { lists(result, a, b) }
-  }
-
-  claim result.all_distinct(pair => (pair.a, pair.b))
-
-  var found = List<Pair>()
-  for a in 0..family.size {
-    for b in a + 1..family.size {
-      invariant every pair in found { pair.a < a or (pair.a == a and pair.b < b) }
-      invariant found.all_distinct(pair => (pair.a, pair.b))
-
-      found.push(Pair { a, b, last_spoke: record.last_spoke(family[a].id(), family[b].id()) })
-    }
-  }
-
-  found.sorted_by(pair => -pair.urgency())
-}
-
-// The slot invites just the households that can come, at the cost that each gave.
-pub spec fn is_priced_right(family: [Household], slot: Slot) -> Bool {
-  slot.costs.size == family.size
-    and every index in 0..family.size { slot.costs[index] == family[index].cost(slot.start) }
-}
-
-fn slot_at(family: [Household], start: Start) -> Slot {
-  claim result.start == start and is_priced_right(family, result)
-
-  Slot { start, costs: family.map(household => household.cost(start)) }
-}
-
-fn is_on_the_hour(family: [Household], start: Start) -> Bool {
-  claim result == any household in family { (start + household.clock.offset_at(start)) % 60 == 0 }
-
-  family.any(household => household.clock.wall_time(start).floor_mod(60) == 0)
-}
-
-spec fn are_in_order(slots: [Slot]) -> Bool {
-  every later in 0..slots.size {
-    every earlier in 0..later { slots[earlier].start < slots[later].start }
-  }
-}
-
-// Lists, in order, the times in the search that are on the hour for at least one household.
-fn slots_in(family: [Household], search: Search) -> List<Slot> {
-  claim are_in_order(result)
-  claim every slot in result { is_on_the_hour(family, slot.start) }
-  claim every slot in result {
-    is_priced_right(family, slot) and search.from <= slot.start < search.until()
-  }
-
-  claim every start in search.from..search.until() {
-    if is_on_the_hour(family, start) { result.has(slot_at(family, start)) }
-  }
-
-  var slots = List<Slot>()
-  for start in search.from..search.until() {
-    if is_on_the_hour(family, start) { slots.push(slot_at(family, start)) }
-  }
-
-  slots
 }
 
 spec fn has_borne_most(borne: [Int], household: Int) -> Bool {
@@ -217,14 +112,6 @@ fn burden(charges: [Int], borne: [Int], budget: Int) -> Burden {
   (max(charges.sum(), budget), levels.map(level => charged_at_level(charges, borne, level)))
 }
 
-fn Slot.charges(self) -> List<Int> {
-  // The claims about fairness are stated with this function, so it needs one of its own.
-  claim result.size == @costs.size
-  claim every household, cost in @costs { result[household] == (cost else 0) }
-
-  List.filled_by(@costs.size, household => @charge(household))
-}
-
 // The other call isn't fairer than the chosen one, and if it's earlier then it's less fair.
 spec fn is_preferred(chosen: Slot, other: Slot, borne: [Int], budget: Int) -> Bool {
   not is_fairer(other.charges(), chosen.charges(), borne, budget)
@@ -270,60 +157,6 @@ fn best_single(slots: [Slot], borne: [Int], budget: Int) -> Slot? {
 
   candidates[best]
 }
-
-// The second call starts after the first has ended, and while its news is still fresh.
-fn follows(first: Slot, second: Slot) -> Bool {
-  households.call_minutes <= second.start - first.start <= clocks.minutes_per_day
-}
-
-spec fn reach_everyone(first: Slot, second: Slot) -> Bool {
-  (every index in 0..first.costs.size { first.invites(index) or second.invites(index) })
-    and (any index in 0..first.costs.size { first.invites(index) and second.invites(index) })
-}
-
-spec fn could_link(first: Slot, second: Slot) -> Bool {
-  first.start + 60 <= second.start <= first.start + 24 * 60 and reach_everyone(first, second)
-}
-
-// Two calls are linked if they reach everyone, and someone is on both to carry the news.
-fn are_linked(first: Slot, second: Slot) -> Bool {
-  claim result == (follows(first, second) and reach_everyone(first, second))
-
-  var has_link = false
-  for household in 0..first.costs.size {
-    if not first.invites(household) and not second.invites(household) { return false }
-    if first.invites(household) and second.invites(household) { has_link = true }
-  }
-
-  has_link and follows(first, second)
-}
-
-// Lists, in order, the positions of each two slots that could be linked.
-fn linkable(slots: [Slot]) -> List<(Size, Size)> {
-  proved require are_in_order(slots)
-
-  claim result.sorted((one, other) => one < other)
-  claim every (a, b) in result { a < b < slots.size and could_link(slots[a], slots[b]) }
-  claim every a in 0..slots.size {
-    every b in a + 1..slots.size {
-      if could_link(slots[a], slots[b]) { result.has((a, b)) }
-    }
-  }
-
-  var candidates = List<(Size, Size)>()
-  for first in 0..slots.size {
-    for second in first + 1..slots.size {
-      if slots[second].start - slots[first].start > clocks.minutes_per_day { break }
-      if are_linked(slots[first], slots[second]) { candidates.push((first, second)) }
-    }
-  }
-
-  candidates
-}
-
-fn Slot.joins(self, pair: Pair) -> Bool { @invites(pair.a) and @invites(pair.b) }
-
-spec fn Slot.cost_to(self, household: Int) -> Points? { @costs.get(household) else none }
 
 spec fn meet(calls: Link, pair: Pair) -> Bool {
   (calls.0.cost_to(pair.a) is not none and calls.0.cost_to(pair.b) is not none)
@@ -492,11 +325,10 @@ fn best_linked(slots: [Slot], borne: [Int], budget: Int, waiting: [Pair]) -> Pla
     plan is :linked(first, second)
       and slots.has(first)
       and slots.has(second)
-      and follows(first, second)
-      and reach_everyone(first, second)
+      and could_link(first, second)
   }
 
-  candidates = linkable(slots)
+  candidates = timetable.linkable(slots)
   (early, late) = candidates[try best_candidate(slots, candidates, borne, budget, waiting)]
   :linked(slots[early], slots[late])
 }
@@ -511,10 +343,10 @@ fn borne_by(family: [Household], record: Record) -> List<Int> {
 // The plan's calls are priced right, and reach everyone.
 pub spec fn is_valid(plan: Plan, family: [Household]) -> Bool {
   match plan {
-    :single(call) => is_priced_right(family, call)
+    :single(call) => timetable.is_priced_right(family, call)
       and every each in family { each.cost(call.start) is not none }
-    :linked(first, second) => is_priced_right(family, first)
-      and is_priced_right(family, second)
+    :linked(first, second) => timetable.is_priced_right(family, first)
+      and timetable.is_priced_right(family, second)
       and could_link(first, second)
   }
 }
@@ -569,17 +401,17 @@ fn best_plan(family: [Household], record: Record, search: Search, budget: Int) -
             other,
             borne_by(family, record),
             budget,
-            pairs(family, record),
+            pairs.longest_silent_first(family, record),
           )
         }
       }
     }
   }
 
-  slots = slots_in(family, search)
+  slots = timetable.slots_in(family, search)
   borne = borne_by(family, record)
   if best_single(slots, borne, budget) is some(call) { return :single(call) }
-  best_linked(slots, borne, budget, pairs(family, record))
+  best_linked(slots, borne, budget, pairs.longest_silent_first(family, record))
 }
 
 // These charges put no more than those on a household that has borne more than all the rest.

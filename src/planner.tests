@@ -1,4 +1,6 @@
+import ./clocks
 import ./family_file
+import ./households { Points, Start }
 import ./samples { at, example_family }
 
 // Makes households called a, b, c and so on, which keep UTC. Each is given as its daily hours.

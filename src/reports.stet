@@ -1,11 +1,11 @@
 // The text that the commands print.
 import unicode
 import ./clocks { Instant }
+import ./excuses
 import ./households { Household, Points }
-import ./planner
+import ./pairs
 import ./records { Call, Record }
 import ./searches { Search }
-import ./excuses
 
 fn points_text(points: Points?) -> Text {
   if points is some(amount) { "{amount}" } else { "-" }
@@ -145,7 +145,7 @@ fn burdens(family: [Household], record: Record) -> Text {
 
 fn silences(family: [Household], record: Record) -> Text {
   var rows = List<List<Text>>()
-  for pair in planner.pairs(family, record) {
+  for pair in pairs.longest_silent_first(family, record) {
     when = if pair.last_spoke is some(start) { clocks.utc_text(start) } else { "never" }
     rows.push(["  {family[pair.a].name} and {family[pair.b].name}", when])
   }

@@ -26,7 +26,7 @@ proof fn budgets_compare(family: [Household], record: Record, search: Search, lo
   if best_plan(family, record, search, low) returns some(cheap)
       and best_plan(family, record, search, high) returns some(dear) {
     (was, now) = (cheap.charges(family.size), dear.charges(family.size))
-    (borne, waiting) = (borne_by(family, record), pairs(family, record))
+    (borne, waiting) = (borne_by(family, record), pairs.longest_silent_first(family, record))
     if cheap is :single(call) and dear is :single(rival) {
       prove slot_at(family, call.start) == call
       prove is_preferred(rival, call, borne, high)
