@@ -12,11 +12,41 @@ pub type Extra = Int where 0 <= it <= 1_000_000
 
 pub type Plan = single(Slot) | linked(Slot, Slot)
 
+// What decides whether one set of charges is fairer than another.
+pub type Fairness {
+  // The points that each household has been charged so far, in the family file's order.
+  pub readonly borne: List<Int>,
+  // The same amounts, most first.
+  pub readonly levels: List<Int>,
+  // The family is as happy with any total up to this. With a budget of 0, every point counts.
+  pub readonly budget: Int,
+}
+  claim are_levels(@levels, @borne)
+
+// What decides between linked calls. Listing the pairs takes a pass over the record for each, so
+// it's kept out of Fairness, which is all that a single call needs.
+pub type Priorities { pub readonly waiting: List<Pair>, pub readonly fairness: Fairness }
+  claim are_longest_first(@waiting)
+
+fn Fairness.new(family: [Household], record: Record, budget: Int) -> Fairness {
+  claim result.borne == borne_by(family, record) and result.budget == budget
+
+  borne = borne_by(family, record)
+  Fairness { levels: borne.sorted().reversed(), borne, budget }
+}
+
+fn Priorities.new(family: [Household], record: Record, fairness: Fairness) -> Priorities {
+  claim result.waiting == pairs.longest_silent_first(family, record)
+  claim result.fairness == fairness
+
+  Priorities { waiting: pairs.longest_silent_first(family, record), fairness }
+}
+
 // What a plan asks of the family. The lesser of two is the better: first by the total of its
 // points, and then by the points that fall on those who have borne the most, the next most and
 // so on. Households that have borne the same count together, so their order doesn't matter.
 // A total that's within the budget counts as the whole budget, so only the sparing decides among
-// such plans. With a budget of 0, every point counts.
+// such plans.
 type Burden = (Int, List<Int>)
 
 // How two linked calls rank. The lesser of two scores is the better. It begins with the urgency of
@@ -74,10 +104,11 @@ spec fn spares_more(these: [Int], those: [Int], borne: [Int]) -> Bool {
 
 // If both are within the budget, or they come to the same, the fairer charges are those that spare
 // more. Otherwise they're those that come to less.
-spec fn is_fairer(these: [Int], those: [Int], borne: [Int], budget: Int) -> Bool {
+spec fn is_fairer(these: [Int], those: [Int], fairness: Fairness) -> Bool {
   opaque
+  budget = fairness.budget
   if (these.sum() <= budget and those.sum() <= budget) or these.sum() == those.sum() {
-    spares_more(these, those, borne)
+    spares_more(these, those, fairness.borne)
   } else {
     these.sum() < those.sum()
   }
@@ -96,63 +127,56 @@ fn charged_at_level(charges: [Int], borne: [Int], level: Int) -> Int {
   total
 }
 
-// Lists what each household has borne, most first.
-fn levels_of(borne: [Int]) -> List<Int> {
-  claim are_levels(result, borne)
+fn burden(charges: [Int], fairness: Fairness) -> Burden {
+  require charges.size == fairness.borne.size
 
-  borne.sorted().reversed()
-}
+  claim is_burden_of(result, charges, fairness)
 
-fn burden(charges: [Int], borne: [Int], budget: Int) -> Burden {
-  require charges.size == borne.size
-
-  claim is_burden_of(result, charges, borne, budget, levels_of(borne))
-
-  levels = levels_of(borne)
-  (max(charges.sum(), budget), levels.map(level => charged_at_level(charges, borne, level)))
+  shares = fairness.levels.map(level => charged_at_level(charges, fairness.borne, level))
+  (max(charges.sum(), fairness.budget), shares)
 }
 
 // The other call isn't fairer than the chosen one, and if it's earlier then it's less fair.
-spec fn is_preferred(chosen: Slot, other: Slot, borne: [Int], budget: Int) -> Bool {
-  not is_fairer(other.charges(), chosen.charges(), borne, budget)
-    and (chosen.start <= other.start or is_fairer(chosen.charges(), other.charges(), borne, budget))
+spec fn is_preferred(chosen: Slot, other: Slot, fairness: Fairness) -> Bool {
+  not is_fairer(other.charges(), chosen.charges(), fairness)
+    and (chosen.start <= other.start or is_fairer(chosen.charges(), other.charges(), fairness))
 }
 
 // With no budget, the preferred call costs the family no more than another. If they cost the same,
 // it puts no more on a household that has borne more than all the rest.
-pub proof fn ties_spare_who_bore_most(chosen: Slot, other: Slot, borne: [Int]) {
-  require chosen.costs.size == borne.size, other.costs.size == borne.size
-  require is_preferred(chosen, other, borne, 0)
+pub proof fn ties_spare_who_bore_most(chosen: Slot, other: Slot, fairness: Fairness) {
+  require chosen.costs.size == fairness.borne.size, other.costs.size == fairness.borne.size
+  require fairness.budget == 0, is_preferred(chosen, other, fairness)
 
   spec (ours, theirs) = (chosen.charges(), other.charges())
   claim ours.sum() <= theirs.sum()
-  claim if ours.sum() == theirs.sum() { are_no_harder(ours, theirs, borne) }
+  claim if ours.sum() == theirs.sum() { are_no_harder(ours, theirs, fairness.borne) }
 }
 
 // Of equally good slots, this returns the first.
-fn best_single(slots: [Slot], borne: [Int], budget: Int) -> Slot? {
-  require slots.all(slot => slot.costs.size == borne.size)
+fn best_single(slots: [Slot], fairness: Fairness) -> Slot? {
+  require slots.all(slot => slot.costs.size == fairness.borne.size)
   proved require are_in_order(slots)
 
   claim (result is none) == not slots.any(slot => slot.invites_everyone())
   claim if result is some(chosen) { slots.has(chosen) and chosen.invites_everyone() }
   claim if result is some(chosen) {
     every slot in slots {
-      if slot.invites_everyone() { is_preferred(chosen, slot, borne, budget) }
+      if slot.invites_everyone() { is_preferred(chosen, slot, fairness) }
     }
   }
 
   // The burdens are listed first, as the prover can't follow `find_min_by` with `burden` as its
   // key.
   candidates = slots.filter(slot => slot.invites_everyone())
-  burdens = candidates.map(slot => burden(slot.charges(), borne, budget))
+  burdens = candidates.map(slot => burden(slot.charges(), fairness))
   best = try burdens.find_min_by(each => each)
 
   // The least burden belongs to the fairest call.
-  prove every other in candidates { is_preferred(candidates[best], other, borne, budget) } by {
+  prove every other in candidates { is_preferred(candidates[best], other, fairness) } by {
     (ours, theirs) = (candidates[best].charges(), other.charges())
-    (least, rival) = (burden(ours, borne, budget), burden(theirs, borne, budget))
-    lesser_burden_is_fairer(least, rival, ours, theirs, borne, budget, levels_of(borne))
+    (least, rival) = (burden(ours, fairness), burden(theirs, fairness))
+    lesser_burden_is_fairer(least, rival, ours, theirs, fairness)
   }
 
   candidates[best]
@@ -184,39 +208,29 @@ spec fn charges_of(calls: Link, family_size: Int) -> [Int] {
 }
 
 // Ending long silences comes first, and fairness decides between calls that do as well at that.
-spec fn is_better(these: Link, those: Link, borne: [Int], budget: Int, waiting: [Pair]) -> Bool {
+spec fn is_better(these: Link, those: Link, priorities: Priorities) -> Bool {
   opaque
-  ours = silences_left(these, waiting)
-  theirs = silences_left(those, waiting)
+  ours = silences_left(these, priorities.waiting)
+  theirs = silences_left(those, priorities.waiting)
+  size = priorities.fairness.borne.size
   ends_longer_silences(ours, theirs)
     or (not ends_longer_silences(theirs, ours)
-      and is_fairer(charges_of(these, borne.size), charges_of(those, borne.size), borne, budget))
+      and is_fairer(charges_of(these, size), charges_of(those, size), priorities.fairness))
 }
 
 // The other calls aren't better than the chosen ones, and if they're earlier then they're worse.
-spec fn are_preferred(
-  chosen: Link,
-  other: Link,
-  borne: [Int],
-  budget: Int,
-  waiting: [Pair],
-) -> Bool {
-  not is_better(other, chosen, borne, budget, waiting)
+spec fn are_preferred(chosen: Link, other: Link, priorities: Priorities) -> Bool {
+  not is_better(other, chosen, priorities)
     and ((chosen.0.start, chosen.1.start) <= (other.0.start, other.1.start)
-      or is_better(chosen, other, borne, budget, waiting))
+      or is_better(chosen, other, priorities))
 }
 
 // Nobody is passed over for a pair that spoke more recently: if other calls would have brought a
 // pair together, they'd have parted one that has been silent for at least as long.
-pub proof fn no_pair_is_passed_over(
-  chosen: Link,
-  other: Link,
-  borne: [Int],
-  budget: Int,
-  waiting: [Pair],
-) {
-  require are_longest_first(waiting), are_preferred(chosen, other, borne, budget, waiting)
+pub proof fn no_pair_is_passed_over(chosen: Link, other: Link, priorities: Priorities) {
+  require are_preferred(chosen, other, priorities)
 
+  spec waiting = priorities.waiting
   claim every pair in waiting {
     if meet(other, pair) and not meet(chosen, pair) {
       any kept in waiting {
@@ -236,63 +250,55 @@ pub proof fn no_pair_is_passed_over(
   }
 }
 
-fn linked_score(first: Slot, second: Slot, borne: [Int], budget: Int, waiting: [Pair]) -> Score {
-  claim is_score_of(result, (first, second), borne, budget, waiting, levels_of(borne))
+fn linked_score(first: Slot, second: Slot, priorities: Priorities) -> Score {
+  claim is_score_of(result, (first, second), priorities)
 
-  apart = waiting.filter(pair => not first.joins(pair) and not second.joins(pair))
-  charges = List.filled_by(borne.size, each => Int(first.charge(each)) + second.charge(each))
-  (apart.map(pair => pair.urgency()), burden(charges, borne, budget))
+  fairness = priorities.fairness
+  apart = priorities.waiting.filter(pair => not first.joins(pair) and not second.joins(pair))
+  charges =
+    List.filled_by(fairness.borne.size, each => Int(first.charge(each)) + second.charge(each))
+  (apart.map(pair => pair.urgency()), burden(charges, fairness))
 }
 
 // Returns the first of the candidates with the least score. This is `min_by`, which the prover
 // can't follow when its key is a Score.
-fn best_candidate(
-  slots: [Slot],
-  candidates: [(Size, Size)],
-  borne: [Int],
-  budget: Int,
-  waiting: [Pair],
-) -> Size? {
-  proved require are_longest_first(waiting)
+fn best_candidate(slots: [Slot], candidates: [(Size, Size)], priorities: Priorities) -> Size? {
   proved require every (a, b) in candidates { a < b < slots.size }
 
   claim (result is none) == candidates.is_empty()
   claim if result is some(best) {
     best < candidates.size and every at, other in candidates {
       spec (ours, theirs) = (calls_at(slots, candidates[best]), calls_at(slots, other))
-      not is_better(theirs, ours, borne, budget, waiting)
-        and (best <= at or is_better(ours, theirs, borne, budget, waiting))
+      not is_better(theirs, ours, priorities)
+        and (best <= at or is_better(ours, theirs, priorities))
     }
   }
 
   (first, second) = try candidates.first()
-  var best: Size = 0, least = linked_score(slots[first], slots[second], borne, budget, waiting)
-  spec levels = levels_of(borne)
+  var best: Size = 0, least = linked_score(slots[first], slots[second], priorities)
   for at, (a, b) in candidates {
     invariant best < candidates.size and best <= at
     invariant every i in 0..at {
-      linked_score(slots[candidates[i].0], slots[candidates[i].1], borne, budget, waiting) returns _
+      linked_score(slots[candidates[i].0], slots[candidates[i].1], priorities) returns _
     }
 
     invariant every i in 0..at {
       spec (ours, theirs) = (calls_at(slots, candidates[best]), calls_at(slots, candidates[i]))
-      not is_better(theirs, ours, borne, budget, waiting)
-        and (best <= i or is_better(ours, theirs, borne, budget, waiting))
+      not is_better(theirs, ours, priorities) and (best <= i or is_better(ours, theirs, priorities))
     }
 
-    score = linked_score(slots[a], slots[b], borne, budget, waiting)
+    score = linked_score(slots[a], slots[b], priorities)
     spec (new, was) = (calls_at(slots, candidates[at]), calls_at(slots, candidates[best]))
-    proof lesser_score_is_better(score, least, new, was, borne, budget, waiting, levels)
+    proof lesser_score_is_better(score, least, new, was, priorities)
     prove every i in 0..at {
       if score < least {
         spec other = calls_at(slots, candidates[i])
-        is_better(new, other, borne, budget, waiting)
-          and not is_better(other, new, borne, budget, waiting)
+        is_better(new, other, priorities) and not is_better(other, new, priorities)
       }
     } by {
       other = calls_at(slots, candidates[i])
-      theirs = linked_score(other.0, other.1, borne, budget, waiting)
-      new_best_beats_all(score, least, theirs, new, was, other, borne, budget, waiting, levels)
+      theirs = linked_score(other.0, other.1, priorities)
+      new_best_beats_all(score, least, theirs, new, was, other, priorities)
     }
 
     if score < least { (best, least) = (at, score) }
@@ -302,8 +308,8 @@ fn best_candidate(
 }
 
 // Of equally good plans, this returns the one whose first call is earliest, and then its second.
-fn best_linked(slots: [Slot], borne: [Int], budget: Int, waiting: [Pair]) -> Plan? {
-  proved require are_in_order(slots) and are_longest_first(waiting)
+fn best_linked(slots: [Slot], priorities: Priorities) -> Plan? {
+  proved require are_in_order(slots)
 
   claim every first in slots {
     every second in slots {
@@ -314,9 +320,7 @@ fn best_linked(slots: [Slot], borne: [Int], budget: Int, waiting: [Pair]) -> Pla
   claim if result is some(:linked(early, late)) {
     every first in slots {
       every second in slots {
-        if could_link(first, second) {
-          are_preferred((early, late), (first, second), borne, budget, waiting)
-        }
+        if could_link(first, second) { are_preferred((early, late), (first, second), priorities) }
       }
     }
   }
@@ -329,7 +333,7 @@ fn best_linked(slots: [Slot], borne: [Int], budget: Int, waiting: [Pair]) -> Pla
   }
 
   candidates = timetable.linkable(slots)
-  (early, late) = candidates[try best_candidate(slots, candidates, borne, budget, waiting)]
+  (early, late) = candidates[try best_candidate(slots, candidates, priorities)]
   :linked(slots[early], slots[late])
 }
 
@@ -380,10 +384,11 @@ fn best_plan(family: [Household], record: Record, search: Search, budget: Int) -
   }
 
   // The order of preferences holds among the hours that suit everyone.
+  spec fairness = Fairness(family, record, budget)
   claim if result is some(:single(call)) {
     every start in search.from..search.until() {
       if is_on_the_hour(family, start) and slot_at(family, start).invites_everyone() {
-        is_preferred(call, slot_at(family, start), borne_by(family, record), budget)
+        is_preferred(call, slot_at(family, start), fairness)
       }
     }
   }
@@ -396,22 +401,16 @@ fn best_plan(family: [Household], record: Record, search: Search, budget: Int) -
         if is_on_the_hour(family, early)
             and is_on_the_hour(family, late)
             and could_link(other.0, other.1) {
-          are_preferred(
-            (first, second),
-            other,
-            borne_by(family, record),
-            budget,
-            pairs.longest_silent_first(family, record),
-          )
+          are_preferred((first, second), other, Priorities(family, record, fairness))
         }
       }
     }
   }
 
   slots = timetable.slots_in(family, search)
-  borne = borne_by(family, record)
-  if best_single(slots, borne, budget) is some(call) { return :single(call) }
-  best_linked(slots, borne, budget, pairs.longest_silent_first(family, record))
+  fairness = Fairness(family, record, budget)
+  if best_single(slots, fairness) is some(call) { return :single(call) }
+  best_linked(slots, Priorities(family, record, fairness))
 }
 
 // These charges put no more than those on a household that has borne more than all the rest.

@@ -2,11 +2,11 @@
 part of planner
 
 // Charges that are no less fair than some within the budget are within it too, and spare as much.
-proof fn fair_within_budget(chosen: [Int], other: [Int], borne: [Int], budget: Int) {
-  require chosen.size == borne.size, other.size == borne.size
-  require other.sum() <= budget, not is_fairer(other, chosen, borne, budget)
+proof fn fair_within_budget(chosen: [Int], other: [Int], fairness: Fairness) {
+  require chosen.size == fairness.borne.size, other.size == fairness.borne.size
+  require other.sum() <= fairness.budget, not is_fairer(other, chosen, fairness)
 
-  claim chosen.sum() <= budget and are_no_harder(chosen, other, borne)
+  claim chosen.sum() <= fairness.budget and are_no_harder(chosen, other, fairness.borne)
 }
 
 // The best plans for two budgets were each other's rivals, so neither beats the other.
@@ -26,20 +26,20 @@ proof fn budgets_compare(family: [Household], record: Record, search: Search, lo
   if best_plan(family, record, search, low) returns some(cheap)
       and best_plan(family, record, search, high) returns some(dear) {
     (was, now) = (cheap.charges(family.size), dear.charges(family.size))
-    (borne, waiting) = (borne_by(family, record), pairs.longest_silent_first(family, record))
+    (tight, loose) = (Fairness(family, record, low), Fairness(family, record, high))
     if cheap is :single(call) and dear is :single(rival) {
       prove slot_at(family, call.start) == call
-      prove is_preferred(rival, call, borne, high)
+      prove is_preferred(rival, call, loose)
     }
 
     if cheap is :linked(a, b) and dear is :linked(c, d) {
       prove slot_at(family, a.start) == a and slot_at(family, b.start) == b
       prove slot_at(family, c.start) == c and slot_at(family, d.start) == d
-      prove are_preferred((a, b), (c, d), borne, low, waiting)
-      prove are_preferred((c, d), (a, b), borne, high, waiting)
+      prove are_preferred((a, b), (c, d), Priorities(family, record, tight))
+      prove are_preferred((c, d), (a, b), Priorities(family, record, loose))
     }
 
     prove cheap.calls().size == dear.calls().size
-    if was.sum() <= high { fair_within_budget(now, was, borne, high) }
+    if was.sum() <= high { fair_within_budget(now, was, loose) }
   }
 }

@@ -7,16 +7,12 @@ spec fn are_levels(levels: [Int], borne: [Int]) -> Bool {
     and (every level in borne { levels.has(level) })
 }
 
-spec fn is_burden_of(
-  burden: Burden,
-  charges: [Int],
-  borne: [Int],
-  budget: Int,
-  levels: [Int],
-) -> Bool {
-  burden.0 == max(charges.sum(), budget)
-    and burden.1.size == levels.size
-    and every index, level in levels { burden.1[index] == share(charges, borne, level) }
+spec fn is_burden_of(burden: Burden, charges: [Int], fairness: Fairness) -> Bool {
+  burden.0 == max(charges.sum(), fairness.budget)
+    and burden.1.size == fairness.levels.size
+    and every index, level in fairness.levels {
+      burden.1[index] == share(charges, fairness.borne, level)
+    }
 }
 
 proof fn lesser_burden_is_fairer(
@@ -24,17 +20,13 @@ proof fn lesser_burden_is_fairer(
   b: Burden,
   these: [Int],
   those: [Int],
-  borne: [Int],
-  budget: Int,
-  levels: [Int],
+  fairness: Fairness,
 ) {
-  about is_burden_of(a, these, borne, budget, levels), is_burden_of(b, those, borne, budget, levels)
+  about is_burden_of(a, these, fairness), is_burden_of(b, those, fairness)
 
-  require are_levels(levels, borne)
-  require is_burden_of(a, these, borne, budget, levels),
-    is_burden_of(b, those, borne, budget, levels)
+  require is_burden_of(a, these, fairness), is_burden_of(b, those, fairness)
 
-  claim (a < b) == is_fairer(these, those, borne, budget)
+  claim (a < b) == is_fairer(these, those, fairness)
 }
 
 spec fn are_negated(urgencies: [Int], silences: [Int]) -> Bool {
@@ -43,17 +35,11 @@ spec fn are_negated(urgencies: [Int], silences: [Int]) -> Bool {
 
 spec fn ascends(silences: [Int]) -> Bool { silences.sorted((a, b) => a < b) }
 
-spec fn is_score_of(
-  score: Score,
-  calls: Link,
-  borne: [Int],
-  budget: Int,
-  waiting: [Pair],
-  levels: [Int],
-) -> Bool {
+spec fn is_score_of(score: Score, calls: Link, priorities: Priorities) -> Bool {
   opaque
-  are_negated(score.0, silences_left(calls, waiting))
-    and is_burden_of(score.1, charges_of(calls, borne.size), borne, budget, levels)
+  fairness = priorities.fairness
+  are_negated(score.0, silences_left(calls, priorities.waiting))
+    and is_burden_of(score.1, charges_of(calls, fairness.borne.size), fairness)
 }
 
 proof fn lesser_urgencies_end_longer_silences(
@@ -85,19 +71,14 @@ proof fn lesser_score_is_better(
   b: Score,
   these: Link,
   those: Link,
-  borne: [Int],
-  budget: Int,
-  waiting: [Pair],
-  levels: [Int],
+  priorities: Priorities,
 ) {
-  require are_levels(levels, borne), are_longest_first(waiting)
-  require is_score_of(a, these, borne, budget, waiting, levels),
-    is_score_of(b, those, borne, budget, waiting, levels)
+  require is_score_of(a, these, priorities), is_score_of(b, those, priorities)
 
-  claim (a < b) == is_better(these, those, borne, budget, waiting)
+  claim (a < b) == is_better(these, those, priorities)
 
-  ours = silences_left(these, waiting)
-  theirs = silences_left(those, waiting)
+  ours = silences_left(these, priorities.waiting)
+  theirs = silences_left(those, priorities.waiting)
 
   // Both lists are in order, so comparing them item by item compares the longest silences first.
   prove ascends(ours) and ascends(theirs)
@@ -125,23 +106,18 @@ proof fn new_best_beats_all(
   new: Link,
   best: Link,
   other: Link,
-  borne: [Int],
-  budget: Int,
-  waiting: [Pair],
-  levels: [Int],
+  priorities: Priorities,
 ) {
-  require are_levels(levels, borne), are_longest_first(waiting)
-  require is_score_of(a, new, borne, budget, waiting, levels)
-  require is_score_of(b, best, borne, budget, waiting, levels)
-  require is_score_of(c, other, borne, budget, waiting, levels)
-  require a < b, not is_better(other, best, borne, budget, waiting)
+  require is_score_of(a, new, priorities)
+  require is_score_of(b, best, priorities)
+  require is_score_of(c, other, priorities)
+  require a < b, not is_better(other, best, priorities)
 
-  claim is_better(new, other, borne, budget, waiting)
-    and not is_better(other, new, borne, budget, waiting)
+  claim is_better(new, other, priorities) and not is_better(other, new, priorities)
 
   scores_are_ordered(a, b, c)
-  lesser_score_is_better(c, b, other, best, borne, budget, waiting, levels)
-  lesser_score_is_better(a, c, new, other, borne, budget, waiting, levels)
+  lesser_score_is_better(c, b, other, best, priorities)
+  lesser_score_is_better(a, c, new, other, priorities)
 }
 
 spec fn calls_at(slots: [Slot], positions: (Size, Size)) -> Link {
