@@ -1,14 +1,6 @@
 // Why the best plan for a budget keeps within it, and spares the household that has borne the most.
 part of planner
 
-// Charges that are no less fair than some within the budget are within it too, and spare as much.
-proof fn fair_within_budget(chosen: [Int], other: [Int], fairness: Fairness) {
-  require chosen.size == fairness.borne.size, other.size == fairness.borne.size
-  require other.sum() <= fairness.budget, not is_fairer(other, chosen, fairness)
-
-  claim chosen.sum() <= fairness.budget and are_no_harder(chosen, other, fairness.borne)
-}
-
 // The best plans for two budgets were each other's rivals, so neither beats the other.
 proof fn budgets_compare(family: [Household], record: Record, search: Search, low: Int, high: Int) {
   claim if best_plan(family, record, search, low) returns one
@@ -40,6 +32,6 @@ proof fn budgets_compare(family: [Household], record: Record, search: Search, lo
     }
 
     prove cheap.calls().size == dear.calls().size
-    if was.sum() <= high { fair_within_budget(now, was, loose) }
+    if was.sum() <= high { preferences.fair_within_budget(now, was, loose) }
   }
 }

@@ -1,11 +1,5 @@
-// Why comparing the planner's scores puts plans in the order that its claims describe.
-part of planner
-
-spec fn are_levels(levels: [Int], borne: [Int]) -> Bool {
-  levels.sorted((a, b) => a > b)
-    and (every level in levels { borne.has(level) })
-    and (every level in borne { levels.has(level) })
-}
+// Why comparing scores puts plans in the order that preferences.stet describes.
+part of scores
 
 spec fn is_burden_of(burden: Burden, charges: [Int], fairness: Fairness) -> Bool {
   burden.0 == max(charges.sum(), fairness.budget)
@@ -118,51 +112,4 @@ proof fn new_best_beats_all(
   scores_are_ordered(a, b, c)
   lesser_score_is_better(c, b, other, best, priorities)
   lesser_score_is_better(a, c, new, other, priorities)
-}
-
-spec fn calls_at(slots: [Slot], positions: (Size, Size)) -> Link {
-  require positions.0 < slots.size, positions.1 < slots.size
-
-  (slots[positions.0], slots[positions.1])
-}
-
-// Calls that join more of the pairs that fell silent at some time leave fewer of those silences.
-proof fn silences_compare(these: Link, those: Link, waiting: [Pair], since: Int) {
-  require every pair in waiting {
-    if pair.silent_since() == since and meet(those, pair) { meet(these, pair) }
-  }
-
-  claim silences_left(these, waiting).count_of(since)
-    <= silences_left(those, waiting).count_of(since)
-  claim if waiting.any(
-    pair => pair.silent_since() == since and meet(these, pair) and not meet(those, pair)
-  ) {
-    silences_left(these, waiting).count_of(since) < silences_left(those, waiting).count_of(since)
-  }
-}
-
-proof fn ends_one_more(these: Link, those: Link, waiting: [Pair], longest: Pair) {
-  require waiting.has(longest), meet(these, longest), not meet(those, longest)
-  require every pair in waiting {
-    if pair.silent_since() < longest.silent_since() { meet(these, pair) == meet(those, pair) }
-  }
-
-  require every pair in waiting {
-    if pair.silent_since() == longest.silent_since() and meet(those, pair) { meet(these, pair) }
-  }
-
-  claim ends_longer_silences(silences_left(these, waiting), silences_left(those, waiting))
-
-  silences_compare(these, those, waiting, longest.silent_since())
-  prove silences_left(those, waiting).has(longest.silent_since())
-  prove every earlier: Int {
-    if earlier < longest.silent_since() {
-      silences_left(these, waiting).count_of(earlier)
-        == silences_left(those, waiting).count_of(earlier)
-    }
-  } by {
-    // Neither count is above the other.
-    silences_compare(these, those, waiting, earlier)
-    silences_compare(those, these, waiting, earlier)
-  }
 }
