@@ -235,10 +235,8 @@ pub fn plan(
   claim if fails { identical(record, old record) }
 
   // Until an open call is settled, we don't know who has borne the most.
-  if record.calls.find_where(call => call.is_open()) is some(index) {
-    fail Refused {
-      message: "call {index + 1} is still open, so record who came or cancel it first",
-    }
+  if record.open_numbers().first() is some(number) {
+    fail Refused { message: "call {number} is still open, so record who came or cancel it first" }
   }
 
   search = Search { from: search_start(first_day, now), days }
@@ -311,23 +309,23 @@ pub fn invite(record: Record, family: [Household]) -> Text {
       }
     })
 
-  var invitations = List<Text>()
-  for index, call in record.calls {
-    if not call.is_open() { continue }
-    check_guests(family, index + 1, call)
-    invitations.push(reports.invitation(family, index + 1, call))
+  open = record.open_numbers()
+  if open.is_empty() {
+    fail Refused { message: "no call is open, so plan one first" }
   }
 
-  // Only one plan is open at a time, so two open calls are a linked pair.
-  open_calls = record.calls.filter(call => call.is_open())
-  match open_calls {
-    [] => fail Refused { message: "no call is open, so plan one first" }
-    [first, second] => invitations.insert(0, reports.link(family, first, second))
-    else => {}
+  var invitations = List<Text>()
+  if open is [first, second] {
+    invitations.push(reports.link(family, record.calls[first - 1], record.calls[second - 1]))
+  }
+
+  for number in open {
+    check_guests(family, number, record.calls[number - 1])
+    invitations.push(reports.invitation(family, number, record.calls[number - 1]))
   }
 
   // Each of a plan's calls has the same names.
-  if open_calls[0].excused is some(names) { invitations.push(reports.excused(names)) }
+  if record.calls[open[0] - 1].excused is some(names) { invitations.push(reports.excused(names)) }
   invitations.join("\n")
 }
 
@@ -364,6 +362,9 @@ pub fn settle(
   }
 
   attendees = names.map(name => households.id_of(name))
+
+  // This has to be read first. Once the call is settled, nothing shows whether it was open, and
+  // correcting an older call to canceled leaves nobody out.
   link = record.open_link(number)
   is_new = record.settle(number, attendees, family, now, is_correction) catch refusal {
     fail Refused { message: explain(refusal, family, number) }

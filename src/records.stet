@@ -43,7 +43,7 @@ pub type Refusal =
 
 pub fn Record.new() -> Record { Record { calls: [] } }
 
-pub fn Call.is_open(self) -> Bool { @came is none }
+fn Call.is_open(self) -> Bool { @came is none }
 
 pub fn Call.was_attended_by(self, id: Str) -> Bool { @came is some(came) and came.has(id) }
 
@@ -93,15 +93,29 @@ pub fn Record.last_spoke(self, a: Str, b: Str) -> Start? {
     .max()
 }
 
-// Returns the number of the call that's linked to this one, if both are open. Only one plan is open
-// at a time, so that's any other open call.
-pub fn Record.open_link(self, number: Int) -> Int? {
-  if not (1 <= number <= @calls.size and @calls[number - 1].is_open()) { return none }
-  for index, call in @calls {
-    if index + 1 != number and call.is_open() { return index + 1 }
+// Returns the numbers of the open calls, lowest first. Only one plan is open at a time, so two of
+// them are a linked pair.
+pub fn Record.open_numbers(self) -> List<Int> {
+  claim every number in result {
+    1 <= number <= @calls.size and @calls[number - 1].came is none
   }
 
-  none
+  claim every index, call in @calls {
+    if call.came is none { result.has(index + 1) }
+  }
+
+  var numbers = List<Int>()
+  for index, call in @calls {
+    if call.is_open() { numbers.push(index + 1) }
+  }
+
+  numbers
+}
+
+// Returns the number of the call that's linked to this one, if both are open.
+pub fn Record.open_link(self, number: Int) -> Int? {
+  open = @open_numbers()
+  if open.has(number) { open.first_where(other => other != number) } else { none }
 }
 
 // A household that has really left stops counting as missing after this many calls.

@@ -155,10 +155,8 @@ fn silences(family: [Household], record: Record) -> Text {
 
 fn open_calls(record: Record) -> Text {
   var text = ""
-  for index, call in record.calls {
-    if call.is_open() {
-      text += "Call {index + 1}, at {clocks.utc_text(call.start)}, is open.\n"
-    }
+  for number in record.open_numbers() {
+    text += "Call {number}, at {clocks.utc_text(record.calls[number - 1].start)}, is open.\n"
   }
 
   if text.is_empty() { "No call is open.\n" } else { text }
