@@ -245,19 +245,15 @@ pub fn plan(
     check_clock_table(household, search.from, last_start + households.call_minutes)
   }
 
-  period = search.period()
   (present, excused) = excuses.roll_call(family, search)
   if present.size < 2 {
-    fail Refused { message: "too many households are away in the {period}: {excused.join(", ")}" }
-  }
-
-  chosen = planner.choose(present, record, search, extra) else {
-    obstacles = reports.obstacles(present, search)
     fail Refused {
-      message: "no call can reach everyone in the {period}{obstacles}; see `turns hours DATE`",
+      message: "too many households are away in the {search.period()}: {excused.join(", ")}",
     }
   }
 
+  chosen = planner.choose(present, record, search, extra)
+    else fail Refused { message: reports.no_plan(present, search) }
   add_calls(edit record, present, chosen, Names.of(excused))
 
   // So `invite` has an open call, and can't refuse.
@@ -393,8 +389,7 @@ fn explain(refusal: records.Refusal, family: [Household], number: Int) -> Text {
       "{name} is already recorded on call {other}, which is at the same time as call {number}"
     }
     :unknown_household(id) => {
-      names = family.map(household => household.name).join(", ")
-      "there's no household called \"{id}\"; the family has {names}"
+      "there's no household called \"{id}\"; the family has {reports.list_names(family)}"
     }
   }
 }

@@ -39,6 +39,8 @@ pub fn name_of(family: [Household], id: Str) -> Text {
   household.name
 }
 
+pub fn list_names(family: [Household]) -> Text { family.map(each => each.name).join(", ") }
+
 pub spec fn guests_know_times(call: Call, family: [Household]) -> Bool {
   every household in family {
     if call.invited.has(household.id()) { household.knows_times(call.start, call.start + 60) }
@@ -67,21 +69,22 @@ pub fn invitation(family: [Household], number: Int, call: Call) -> Text {
 pub fn link(family: [Household], first: Call, second: Call) -> Text {
   on_both = family.filter(each => first.invited.has(each.id()) and second.invited.has(each.id()))
   "No single hour works for everyone, so there are two linked calls.\n"
-    + "On both, to carry the news: {on_both.map(each => each.name).join(", ")}.\n"
+    + "On both, to carry the news: {list_names(on_both)}.\n"
 }
 
 // Ends the invitations of a plan that went ahead without these households.
 pub fn excused(names: [Text]) -> Text { "Away, so not invited: {names.join(", ")}.\n" }
 
-// Names the households that may be why a search found no plan. Each part begins with a semicolon.
-pub fn obstacles(family: [Household], search: Search) -> Text {
+// Says that the search found no plan, and names the households that may be why.
+pub fn no_plan(family: [Household], search: Search) -> Text {
   away = family.filter(each => excuses.is_partly_away(each, search))
   unable = family.filter(each => excuses.has_no_possible_hour(each, search))
-  obstacle("partly away", away) + obstacle("no possible hour", unable)
-}
 
-fn obstacle(reason: Str, named: [Household]) -> Text {
-  if named.is_empty() { "" } else { "; {reason}: {named.map(each => each.name).join(", ")}" }
+  var parts: List<Text> = ["no call can reach everyone in the {search.period()}"]
+  if not away.is_empty() { parts.push("partly away: {list_names(away)}") }
+  if not unable.is_empty() { parts.push("no possible hour: {list_names(unable)}") }
+  parts.push("see `turns hours DATE`")
+  parts.join("; ")
 }
 
 // Warns of each household that may have been respelled, or deleted by accident.
