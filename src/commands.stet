@@ -8,6 +8,9 @@ import ./reports
 import ./searches { Days, Search }
 import ./timetable { Slot }
 
+// What a command that has succeeded prints. Each warning is a line for standard error.
+pub data Answer { output: Text, warnings: List<Text> = [] }
+
 // The request made sense, but can't be carried out as things stand.
 pub data Refused { message: Text }
 
@@ -141,7 +144,7 @@ pub fn plan(
   first_day: Instant?,
   days: Days,
   extra: Extra,
-) -> Text {
+) -> Answer {
   proved require households.have_distinct_ids(family)
 
   spec before = (old record).calls
@@ -220,8 +223,9 @@ pub fn plan(
     every call in record.calls[before.size..] { (call.excused else []) == names }
   }
 
-  // What it returns is the invitation to what it saved.
-  claim if succeeds { result == invite(record, family) }
+  // It answers with the invitation to what it saved, and warns of what the record held before.
+  claim if succeeds { result.output == invite(record, family) }
+  claim if succeeds { result.warnings == reports.missing(family, old record) }
 
   // It's refused just when a call is open, the day has passed, a clock table ends too soon, too
   // many are away or there's no plan. A refusal changes nothing.
@@ -254,13 +258,17 @@ pub fn plan(
 
   chosen = planner.choose(present, record, search, extra)
     else fail Refused { message: reports.no_plan(present, search) }
+
+  // The warnings look back over the latest calls, so they have to be made before the new ones are
+  // added, which would push the oldest out.
+  warnings = reports.missing(family, record)
   add_calls(edit record, present, chosen, Names.of(excused))
 
   // So `invite` has an open call, and can't refuse.
   prove record.calls[before.size].came is none
   prove every call in record.calls[before.size..] { can_all_come(call, family) }
   prove every call in record.calls[before.size..] { reports.guests_know_times(call, family) }
-  invite(record, family)
+  Answer { output: invite(record, family), warnings }
 }
 
 spec fn can_all_come(call: Call, family: [Household]) -> Bool {

@@ -5,7 +5,7 @@ import json
 import system
 import time
 import ./clocks { Instant }
-import ./commands
+import ./commands { Answer }
 import ./family_file
 import ./households { Household }
 import ./planner
@@ -43,9 +43,6 @@ type Names = List<Text> where it.size > 0
 
 Options is cli.Cli { now as "--now TIME", command as "COMMAND" }
 PlanOptions is cli.Cli { from as "--from DATE" }
-
-// What a command that has succeeded prints. Each warning is a line for standard error.
-data Answer { output: Text, warnings: List<Text> = [] }
 
 type Failure = bad_input(Text) | not_saved(Text)
 
@@ -139,9 +136,7 @@ fn run(options: Options) -> Answer {
     :plan(how) => {
       first_day: Instant? = if how.from is some(date) { start_of(date) } else { none }
       change_record(path, (edit record) => {
-        warnings = reports.missing(family, record)
-        output = commands.plan(edit record, family, moment, first_day, how.days, how.extra)
-        Answer { output, warnings }
+        commands.plan(edit record, family, moment, first_day, how.days, how.extra)
       })
     }
     :invite => Answer { output: commands.invite(read_record(path), family) }
