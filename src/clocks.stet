@@ -3,18 +3,29 @@ import time
 
 pub const minutes_per_day = 24 * 60
 
+// Days since 1970 began: 1 January 9998, and 25 December 9999.
+const instants_end_day = 2_932_167
+pub const minutes_end_day = 2_932_890
+
 // A time that may come from outside, in minutes since 1970 began in UTC. It ends with the year
 // 9997, which leaves room to search a year ahead and still have a date to print.
-pub type Instant = Int where 0 <= it < 2_932_167 * minutes_per_day
+pub type Instant = Int where 0 <= it < instants_end_day * minutes_per_day
 
-// A time that's worked out from an Instant, in the same units.
-pub type Minute = Int where 0 <= it < 2_932_890 * minutes_per_day
+pub const year_out_of_range = "the year has to be from 1970 to 9997"
+
+// A time that's worked out from an Instant, in the same units. Its end is well after that of the
+// latest search, and a few days before that of the year 9999, so every clock still shows a date.
+pub type Minute = Int where 0 <= it < minutes_end_day * minutes_per_day
+
+// A time of day, in minutes since midnight.
+pub type MinuteOfDay = Int where 0 <= it < minutes_per_day
 
 // How many minutes a clock is ahead of UTC.
 pub type Offset = Int where -minutes_per_day < it < minutes_per_day
 
-// What a clock on the wall shows, in minutes since it showed the start of 1970.
-pub type WallTime = Int where -minutes_per_day < it < 2_932_891 * minutes_per_day
+// What a clock on the wall shows, in minutes since it showed the start of 1970. That's a Minute
+// plus an Offset, so its range is a day wider at each end.
+pub type WallTime = Int where -minutes_per_day < it < (minutes_end_day + 1) * minutes_per_day
 
 // From the minute `at` onward, the clocks keep this offset.
 pub data Change { at: Instant, offset: Offset }
@@ -25,7 +36,7 @@ pub type ClockTable { pub readonly first_offset: Offset, pub readonly changes: L
   }
 
 pub table ChangeError | message: Str {
-  out_of_range        | "the year has to be from 1970 to 9997"
+  out_of_range        | year_out_of_range
   out_of_order        | "this change isn't later than the one before it"
 }
 
@@ -76,8 +87,8 @@ pub fn ClockTable.wall_time(self, minute: Minute) -> WallTime { minute + @offset
 // Returns none if the date is outside the years that an Instant covers.
 pub fn midnight(date: time.Date) -> Instant? { Instant.of(date.day_number() * minutes_per_day) }
 
-// Reads a time from "00:00" to "23:59" as minutes.
-pub fn parse_time(text: Str) -> Offset? {
+// Reads a time from "00:00" to "23:59".
+pub fn parse_time(text: Str) -> MinuteOfDay? {
   if text.size != 5 { return none }
   parsed = try time.TimeOfDay.parse(text)
   parsed.hour * 60 + parsed.minute

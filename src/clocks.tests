@@ -32,7 +32,7 @@ test "changes have to be in order and in range" {
 test "the first and last wall times have dates" {
   expect date_text(-1439) == "Wednesday 31 December 1969"
   expect time_text(-1439) == "00:01"
-  expect date_text(2_932_891 * 1440 - 1) == "Saturday 25 December 9999"
+  expect date_text((minutes_end_day + 1) * minutes_per_day - 1) == "Saturday 25 December 9999"
 }
 
 test "an Instant covers the years 1970 to 9997" {

@@ -10,8 +10,8 @@ pub const max_points = 1_000_000
 
 pub type Points = Int where 0 <= it <= max_points
 
-// When a call starts. The whole call has to fit in the range of a Minute.
-pub type Start = Minute where it < 2_932_889 * clocks.minutes_per_day
+// When a call starts. Its range ends a day before a Minute's, so that the whole call fits in that.
+pub type Start = Minute where it < (clocks.minutes_end_day - 1) * clocks.minutes_per_day
 
 // How the record names a household, so that retyping its name in another case loses nothing.
 pub type Id = Text

@@ -9,7 +9,7 @@ import ./commands { Answer }
 import ./family_file
 import ./households { Household }
 import ./planner
-import ./records { Record }
+import ./records { Names, Record }
 import ./reports
 import ./searches
 
@@ -39,14 +39,10 @@ data SettleOptions {
   correct: Bool,  // replace what was recorded for this call
 }
 
-type Names = List<Text> where it.size > 0
-
 Options is cli.Cli { now as "--now TIME", command as "COMMAND" }
 PlanOptions is cli.Cli { from as "--from DATE" }
 
 type Failure = bad_input(Text) | not_saved(Text)
-
-const year_out_of_range = "the year has to be from 1970 to 9997"
 
 // A file is only ever written by `io.update`, which is all or nothing, and which runs take in turn.
 claim never uses files except [files.read, io.update]
@@ -110,7 +106,7 @@ fn change_record(
 }
 
 fn start_of(date: time.Date) -> Instant {
-  clocks.midnight(date) else fail Failure.bad_input(year_out_of_range)
+  clocks.midnight(date) else fail Failure.bad_input(clocks.year_out_of_range)
 }
 
 fn current_moment(options: Options) -> Moment {
@@ -119,7 +115,7 @@ fn current_moment(options: Options) -> Moment {
 }
 
 fn minute_of(moment: Moment) -> Instant {
-  Instant.of(moment.ms().floor_div(60_000)) else fail Failure.bad_input(year_out_of_range)
+  Instant.of(moment.ms().floor_div(60_000)) else fail Failure.bad_input(clocks.year_out_of_range)
 }
 
 fn run(options: Options) -> Answer {

@@ -4,6 +4,7 @@ import json { Json }
 import ./clocks { Instant }
 import ./households { Household, Id, Points, Start }
 
+// The names of one or more households.
 pub type Names = List<Text> where it.size > 0
 
 pub data Call {
@@ -130,17 +131,16 @@ pub fn Record.missing_from(self, family: [Household]) -> Set<Id> {
   }
 
   recent = @calls.last_items(recent_calls)
-  var missing = Set<Id>()
+  var attendees = Set<Id>()
   for at, call in recent {
     invariant every id: Id {
-      missing.has(id) == (any done in recent[..at] { done.was_attended_by(id) })
+      attendees.has(id) == (any done in recent[..at] { done.was_attended_by(id) })
     }
 
-    if call.came is some(came) { missing.extend(came.keys()) }
+    if call.came is some(came) { attendees.extend(came.keys()) }
   }
 
-  missing.retain(id => family.all(household => household.id() != id))
-  missing
+  attendees.difference(Set.of(family.map(household => household.id())))
 }
 
 pub fn Record.add_call(

@@ -123,12 +123,12 @@ pub fn left_out(family: [Household], canceled: Call, number: Int, open: Call) ->
 }
 
 pub fn status(family: [Household], record: Record) -> Text {
-  "Borne so far, most first:\n{burdens(family, record)}\n"
+  "Borne so far, most first:\n{points_borne(family, record)}\n"
     + "Last spoke, longest ago first:\n{silences(family, record)}\n"
     + open_calls(record)
 }
 
-fn burdens(family: [Household], record: Record) -> Text {
+fn points_borne(family: [Household], record: Record) -> Text {
   // Listing the households that only the record knows shows when a rename has stranded points.
   var ids = Set.of(family.map(household => household.id()))
   for call in record.calls {
