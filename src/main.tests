@@ -1,15 +1,99 @@
 // These tests run the real main on a simulated machine.
+import json { Json }
 import server/scenarios { CommandResult, read_file, run_command, write_file }
 import ./model
 import ./samples { example_file }
 
-fn with_example(scene: fn()) {
-  scenarios.run(main, autostart: false, files: [("family.txt", example_file().bytes)], scene)
+// Runs a scene on a machine that has this family file, and no record yet.
+fn with_family(text: Str, scene: fn()) {
+  scenarios.run(main, autostart: false, files: [("family.txt", text.bytes)], scene)
 }
+
+fn with_example(scene: fn()) { with_family(example_file(), scene) }
 
 fn failure(exit_code: Int, message: Str) -> CommandResult {
   CommandResult { exit_code, stderr: "turns: {message}\n" }
 }
+
+// Returns a family file with these lines added to one household's part.
+fn add_lines(text: Str, name: Str, lines: Str) -> Text {
+  text.replace("household {name}\n", "household {name}\n{lines}\n")
+}
+
+fn example_with(name: Str, lines: Str) -> Text { add_lines(example_file(), name, lines) }
+
+// Two households that keep UTC, and are free at any hour.
+const always_free = """
+  household A
+  clock UTC+00:00
+  hours daily 00-24 0
+  household B
+  clock UTC+00:00
+  hours daily 00-24 0
+
+  """
+
+const beirut_and_delhi = """
+  household Beirut
+  clock UTC+02:00
+  hours daily 13-16 2
+  household Delhi
+  clock UTC+05:30
+  hours daily 17-19 0
+
+  """
+
+const paris = """
+  household Paris
+  clock UTC+01:00
+  hours daily 06-09 3
+  hours daily 09-22 0
+
+  """
+
+const kathmandu = """
+  household Kathmandu
+  clock UTC+05:45
+  hours daily 07-21 0
+  hours daily 21-23 3
+  on 2027-02-01 09-12 50
+
+  """
+
+// For the example, the first two give one call, and the others give two linked calls.
+const plan_saturday = "plan --from 2027-01-09 --now 2027-01-07T08:00:00Z"
+const plan_next_week = "plan --now 2027-01-07T08:00:00Z"
+const plan_weekdays = "plan --from 2027-01-11 --days 4 --now 2027-01-07T08:00:00Z"
+const plan_two_calls = "plan --from 2027-01-19 --days 3 --now 2027-01-07T08:00:00Z"
+
+const first_invitation = """
+  You're invited to family call 1, for an hour from 2027-01-09 12:00 UTC.
+    Beirut     Saturday 9 January 2027  14:00 (UTC+02:00)  0 points
+    Montreal   Saturday 9 January 2027  07:00 (UTC-05:00)  2 points
+    São Paulo  Saturday 9 January 2027  09:00 (UTC-03:00)  0 points
+    Sydney     Saturday 9 January 2027  23:00 (UTC+11:00)  2 points
+
+  """
+
+const after_the_call = "--now 2027-01-09T22:00:00Z"
+
+// These have the form of calls.json.
+data SavedCall { start: Int, invited: Map<Text, Int>, came: Map<Text, Int>? = none }
+data Saved is Json { calls: List<SavedCall> }
+
+// Each guest is given as its name in the record, and its points.
+fn open_call(start: Int, invited: [(Text, Int)]) -> SavedCall {
+  SavedCall { start, invited: Map.of_pairs(invited) }
+}
+
+fn settled_call(start: Int, invited: [(Text, Int)], came: [(Text, Int)]) -> SavedCall {
+  SavedCall { ..open_call(start, invited), came: Map.of_pairs(came) }
+}
+
+// All the guests came to this one.
+fn past_call(start: Int, guests: [(Text, Int)]) -> SavedCall { settled_call(start, guests, guests) }
+
+fn write_calls(calls: [SavedCall]) { write_file("calls.json", json.encode(Saved { calls })) }
 
 test "hours shows local times and points across a clock change" with scenarios {
   with_example(() => {
@@ -39,17 +123,6 @@ test "bad input is explained" with scenarios {
     expect run_command("plan --now 9997-12-31T00:00:00Z") == failure(1, "it's too late in 9997")
   })
 }
-
-const plan_saturday = "plan --from 2027-01-09 --now 2027-01-07T08:00:00Z"
-
-const first_invitation = """
-  You're invited to family call 1, for an hour from 2027-01-09 12:00 UTC.
-    Beirut     Saturday 9 January 2027  14:00 (UTC+02:00)  0 points
-    Montreal   Saturday 9 January 2027  07:00 (UTC-05:00)  2 points
-    São Paulo  Saturday 9 January 2027  09:00 (UTC-03:00)  0 points
-    Sydney     Saturday 9 January 2027  23:00 (UTC+11:00)  2 points
-
-  """
 
 test "a plan is saved, and its invitation can be printed again" with scenarios {
   with_example(() => {
@@ -88,9 +161,7 @@ test "a day hasn't passed until its last minute is over" with scenarios {
 }
 
 test "a search begins when it should, to the microsecond" with scenarios {
-  with_example(() => {
-    any_hour = "clock UTC+00:00\nhours daily 00-24 0\n"
-    write_file("family.txt", "household A\n{any_hour}household B\n{any_hour}")
+  with_family(always_free, () => {
     midnight = time.parse("2027-01-09T00:00:00Z") else panic("it's a time")
     now = midnight + each(0h, 12h, 24h) + each(-60s, -30s, -1us, 0s, 1us, 1ms, 30s, 60s)
     has_day = each(false, true)
@@ -114,14 +185,16 @@ test "an invitation isn't repeated once its hour has become impossible" with sce
   })
 }
 
-const advice = "see `turns hours DATE`"
+fn no_plan(period: Str, reasons: Str) -> CommandResult {
+  failure(1, "no call can reach everyone in the {period}; {reasons}; see `turns hours DATE`")
+}
+
+const next_week = "7 days from 2027-01-08 08:00 UTC"
 
 test "nothing is saved if no call can reach everyone" with scenarios {
-  with_example(() => {
-    write_file("family.txt", example_file() + "household Paris\nclock UTC+01:00\nhours tue 9-10 0")
-    period = "1 day from 2027-01-09 00:00 UTC"
+  with_family(example_file() + "household Paris\nclock UTC+01:00\nhours tue 9-10 0", () => {
     expect run_command("{plan_saturday} --days 1")
-      == failure(1, "no call can reach everyone in the {period}; no possible hour: Paris; {advice}")
+      == no_plan("1 day from 2027-01-09 00:00 UTC", "no possible hour: Paris")
     expect read_file("calls.json") is none
   })
 }
@@ -155,20 +228,17 @@ test "an invitation isn't repeated once a guest's clock table ends before it" wi
 }
 
 test "a search can't pass a table's end, though the clocks then go back over it" with scenarios {
-  with_example(() => {
-    write_file(
-      "family.txt",
-      """
-        household A
-        clock UTC+01:00
-        change 2027-01-10 00:30 UTC-01:00
-        through 2027-01-09
-        hours sat 22-01 0
-        household B
-        clock UTC+00:00
-        hours sat 23-24 0
-        """,
-    )
+  text = """
+    household A
+    clock UTC+01:00
+    change 2027-01-10 00:30 UTC-01:00
+    through 2027-01-09
+    hours sat 22-01 0
+    household B
+    clock UTC+00:00
+    hours sat 23-24 0
+    """
+  with_family(text, () => {
     expect run_command("{plan_saturday} --days 1")
       == failure(1, "A's table of clock changes has to reach Sunday 10 January 2027")
   })
@@ -202,8 +272,6 @@ test "a record that can't be read isn't taken for an empty one" with scenarios {
       == failure(3, "couldn't update the record: folder: it's a folder")
   })
 }
-
-const after_the_call = "--now 2027-01-09T22:00:00Z"
 
 test "who came is recorded once, and can be corrected" with scenarios {
   with_example(() => {
@@ -247,30 +315,14 @@ test "a call that was canceled and planned again is charged under only one numbe
   })
 }
 
-const beirut_and_delhi = """
-  household Beirut
-  clock UTC+02:00
-  hours daily 13-16 2
-  household Delhi
-  clock UTC+05:30
-  hours daily 17-19 0
-
-  """
-
 test "a call that was planned again for half an hour later is charged only once" with scenarios {
-  with_example(() => {
-    write_file("family.txt", beirut_and_delhi)
-    guests = `"invited":{"beirut":2,"delhi":0}`
-    write_file(
-      "calls.json",
-      """
-        \{"calls":[
-          \{"start":29990130,{guests},"came":\{}},
-          \{"start":29990160,{guests},"came":\{}},
-          \{"start":29990190,{guests},"came":\{"beirut":2}}
-        ]}
-        """,
-    )
+  with_family(beirut_and_delhi, () => {
+    guests: List<(Text, Int)> = [("beirut", 2), ("delhi", 0)]
+    write_calls([
+      settled_call(29990130, guests, came: []),
+      settled_call(29990160, guests, came: []),
+      settled_call(29990190, guests, came: [("beirut", 2)]),
+    ])
     saved = read_file("calls.json")
     expect run_command("record 2 Delhi Beirut --correct {after_the_call}")
       == failure(1, "Beirut is already recorded on call 3, which is at the same time as call 2")
@@ -288,8 +340,8 @@ test "a call that was planned again for half an hour later is charged only once"
 
 test "a record that has charged an hour twice is corrected a household at a time" with scenarios {
   with_example(() => {
-    came = `{"beirut":2,"sydney":3}`
-    write_past_calls([(29990160, came), (29990160 + each(0, 30), came)])
+    starts = [29990160, 29990160 + each(0, 30)]
+    write_calls(starts.map(start => past_call(start, [("beirut", 2), ("sydney", 3)])))
     expect run_command("status").stdout
       .contains("Sydney     6 points  2 calls\n  Beirut     4 points  2 calls\n")
     expect run_command("record 1 Sydney --correct {after_the_call}").exit_code == 0
@@ -305,8 +357,7 @@ test "a record that has charged an hour twice is corrected a household at a time
 test "an invitation keeps its guests and points when the family file changes" with scenarios {
   with_example(() => {
     expect run_command(plan_saturday).exit_code == 0
-    newcomer = "household Paris\nclock UTC+01:00\nhours daily 00-24 0"
-    write_file("family.txt", example_file().replace("23-24 2", "23-24 9") + newcomer)
+    write_file("family.txt", example_file().replace("23-24 2", "23-24 9") + paris)
     expect run_command("invite") == CommandResult { stdout: first_invitation }
   })
 }
@@ -323,8 +374,7 @@ test "a call costs what its invitation said, though a rating has changed" with s
 test "a household that joined after planning pays what it gives the call's hour" with scenarios {
   with_example(() => {
     expect run_command(plan_saturday).exit_code == 0
-    newcomer = "household Paris\nclock UTC+01:00\nhours daily 06-09 3\nhours daily 09-22 0"
-    write_file("family.txt", example_file() + newcomer)
+    write_file("family.txt", example_file() + paris)
     expect run_command("record 1 Paris {after_the_call}").stdout
       .contains("Paris      came uninvited  0 points")
   })
@@ -385,7 +435,6 @@ test "status shows points, silences and open calls" with scenarios {
 
 test "on weekdays there are two linked calls, which are settled one at a time" with scenarios {
   with_example(() => {
-    plan_weekdays = "plan --from 2027-01-11 --days 4 --now 2027-01-07T08:00:00Z"
     expect run_command(plan_weekdays).stdout == """
       No single hour works for everyone, so there are two linked calls.
       On both, to carry the news: São Paulo, Sydney.
@@ -408,8 +457,6 @@ test "on weekdays there are two linked calls, which are settled one at a time" w
   })
 }
 
-const plan_two_calls = "plan --from 2027-01-19 --days 3 --now 2027-01-07T08:00:00Z"
-
 fn cancellation(number: Int) -> Text { "Call {number} is canceled, and nobody is charged.\n" }
 
 test "canceling one of two linked calls says who is left out" with scenarios {
@@ -428,9 +475,10 @@ test "canceling one of two linked calls says who is left out" with scenarios {
 
 test "those left out are in the invitation's order, though the family has changed" with scenarios {
   with_example(() => {
-    first = `{"start":0,"invited":{"sydney":0,"paris":0,"beirut":0,"montreal":0}}`
-    second = `{"start":60,"invited":{"beirut":0,"são paulo":0}}`
-    write_file("calls.json", `{"calls":[` + "{first},{second}" + `]}`)
+    write_calls([
+      open_call(0, [("sydney", 0), ("paris", 0), ("beirut", 0), ("montreal", 0)]),
+      open_call(60, [("beirut", 0), ("são paulo", 0)]),
+    ])
     expect run_command("cancel 1").stdout
       == cancellation(1) + "Call 2 is still open, but it leaves out: Sydney, paris, Montreal.\n"
   })
@@ -445,23 +493,15 @@ test "nobody is said to be left out when a call is recorded, or corrected" with 
   })
 }
 
-// Returns the example's file, with these lines added to one household's part.
-fn example_with(name: Str, lines: Str) -> Text {
-  example_file().replace("household {name}\n", "household {name}\n{lines}\n")
-}
-
-const plan_next_week = "plan --now 2027-01-07T08:00:00Z"
-
 test "a plan goes by the ratings of particular dates" with scenarios {
-  with_example(() => {
-    lines = """
-      on 2027-01-09..2027-01-10 06-17 impossible
-      on 2027-01-11 07-08 impossible
-      on 2027-01-12 07-08 1
-      on 2027-01-11..2027-01-13 07-09 0
-      on 2027-01-13 06-10 3
-      """
-    write_file("family.txt", example_with("Montreal", lines))
+  lines = """
+    on 2027-01-09..2027-01-10 06-17 impossible
+    on 2027-01-11 07-08 impossible
+    on 2027-01-12 07-08 1
+    on 2027-01-11..2027-01-13 07-09 0
+    on 2027-01-13 06-10 3
+    """
+  with_family(example_with("Montreal", lines), () => {
     expect run_command(plan_next_week).stdout == """
       You're invited to family call 1, for an hour from 2027-01-12 12:00 UTC.
         Beirut     Tuesday 12 January 2027  14:00 (UTC+02:00)  0 points
@@ -491,33 +531,29 @@ test "an uninvited guest pays the date's rating, or else its worst weekly one" w
   with_example(() => {
     expect run_command(plan_saturday).exit_code == 0
     (rating, points) = each(("7", 7), ("impossible", 3))
-    newcomer = "household Paris\nclock UTC+01:00\nhours daily 06-09 3\nhours daily 09-22 0\n"
     dates = "on 2027-01-09 13-14 {rating}\non 2027-01-09 15-16 50"
-    write_file("family.txt", example_file() + newcomer + dates)
+    write_file("family.txt", example_file() + paris + dates)
     expect run_command("record 1 Paris {after_the_call}").stdout
       .contains("Paris      came uninvited  {points} points")
   })
 }
 
 test "hours shows dated ratings and trips, on a night when the clocks go back" with scenarios {
-  with_example(() => {
-    write_file(
-      "family.txt",
-      """
-        household Beirut
-        clock UTC+03:00
-        change 2027-10-31 00:00 UTC+02:00
-        hours daily 07-23 0
-        on 2027-10-28..2027-10-29 22-05 4
-        on 2027-10-30 23-01 2
-        on 2027-10-30 12-14 impossible
-        household Adelaide
-        clock UTC+10:30
-        away 2027-10-31..9000-01-01
-        hours daily 00-24 1
-        on 2027-10-30 18-03 0
-        """,
-    )
+  text = """
+    household Beirut
+    clock UTC+03:00
+    change 2027-10-31 00:00 UTC+02:00
+    hours daily 07-23 0
+    on 2027-10-28..2027-10-29 22-05 4
+    on 2027-10-30 23-01 2
+    on 2027-10-30 12-14 impossible
+    household Adelaide
+    clock UTC+10:30
+    away 2027-10-31..9000-01-01
+    hours daily 00-24 1
+    on 2027-10-30 18-03 0
+    """
+  with_family(text, () => {
     expect run_command("hours 2027-10-30").stdout == """
       Local times and points on Saturday 30 October 2027 (UTC). A dash means impossible.
 
@@ -552,8 +588,7 @@ test "hours shows dated ratings and trips, on a night when the clocks go back" w
 }
 
 test "a household that's home for part of the search is still reached" with scenarios {
-  with_example(() => {
-    write_file("family.txt", example_with("Montreal", "away 2027-01-09..2027-01-10"))
+  with_family(example_with("Montreal", "away 2027-01-09..2027-01-10"), () => {
     expect run_command(plan_next_week).stdout == """
       No single hour works for everyone, so there are two linked calls.
       On both, to carry the news: São Paulo, Sydney.
@@ -573,12 +608,11 @@ test "a household that's home for part of the search is still reached" with scen
 }
 
 test "dates that can't be right are explained" with scenarios {
-  with_example(() => {
-    (dates, message) = each(
-      ("2027-01-20..2027-01-19", "the range 2027-01-20..2027-01-19 ends before it begins"),
-      ("2027-02-29", "expected dates like 2027-01-09 or 2027-07-01..2027-08-31, not 2027-02-29"),
-    )
-    write_file("family.txt", "household Beirut\nclock UTC+02:00\nhours daily 07-23 0\naway {dates}")
+  (dates, message) = each(
+    ("2027-01-20..2027-01-19", "the range 2027-01-20..2027-01-19 ends before it begins"),
+    ("2027-02-29", "expected dates like 2027-01-09 or 2027-07-01..2027-08-31, not 2027-02-29"),
+  )
+  with_family("household Beirut\nclock UTC+02:00\nhours daily 07-23 0\naway {dates}", () => {
     expect run_command(plan_next_week) == failure(2, "family.txt:4: {message}")
   })
 }
@@ -588,36 +622,24 @@ fn hidden_line_failure(line: Int, code: Str) -> CommandResult {
 }
 
 test "a trip isn't hidden by the comment before it" with scenarios {
-  with_example(() => {
-    (line_break, code) = each(("\u{2028}", "U+2028"), ("\r", "U+000D"))
-    write_file("family.txt", example_file() + "# trip{line_break}away 2027-01-01..2027-01-31\n")
+  (line_break, code) = each(("\u{2028}", "U+2028"), ("\r", "U+000D"))
+  with_family(example_file() + "# trip{line_break}away 2027-01-01..2027-01-31\n", () => {
     expect run_command(plan_next_week) == hidden_line_failure(56, code)
     expect read_file("calls.json") is none
   })
 }
 
 test "a lone carriage return is found among Windows line endings" with scenarios {
-  with_example(() => {
-    text = beirut_and_delhi + "# a wedding\ron 2027-01-08 17-19 impossible\n"
-    write_file("family.txt", text.replace("\n", "\r\n"))
+  text = beirut_and_delhi + "# a wedding\ron 2027-01-08 17-19 impossible\n"
+  with_family(text.replace("\n", "\r\n"), () => {
     expect run_command(plan_next_week) == hidden_line_failure(7, "U+000D")
   })
 }
 
-const kathmandu = """
-  household Kathmandu
-  clock UTC+05:45
-  hours daily 07-21 0
-  hours daily 21-23 3
-  on 2027-02-01 09-12 50
-
-  """
-
 test "a plan goes ahead without those who are away, and goes on naming them" with scenarios {
-  with_example(() => {
-    sydney_away =
-      example_with("Sydney", "away 2027-01-01..2027-01-14\non 2027-01-15 06-24 impossible")
-    write_file("family.txt", sydney_away + kathmandu + "away 2027-01-08..2027-01-20")
+  sydney_away =
+    example_with("Sydney", "away 2027-01-01..2027-01-14\non 2027-01-15 06-24 impossible")
+  with_family(sydney_away + kathmandu + "away 2027-01-08..2027-01-20", () => {
     invitation = """
       You're invited to family call 1, for an hour from 2027-01-09 13:00 UTC.
         Beirut     Saturday 9 January 2027  15:00 (UTC+02:00)  0 points
@@ -648,7 +670,6 @@ test "a plan goes ahead without those who are away, and goes on naming them" wit
 
 test "the excused are named once, while either of two linked calls is open" with scenarios {
   with_example(() => {
-    plan_weekdays = "plan --from 2027-01-11 --days 4 --now 2027-01-07T08:00:00Z"
     without_them = run_command("{plan_weekdays} --calls other.json").stdout
     ending = "\nAway, so not invited: Kathmandu.\n"
     write_file("family.txt", example_file() + kathmandu + "away 2027-01-01..2027-01-31")
@@ -666,89 +687,69 @@ test "the excused are named once, while either of two linked calls is open" with
 }
 
 test "an excused household's clock offers no starting times" with scenarios {
-  with_example(() => {
-    any_hour = "clock UTC+00:00\nhours daily 00-24 0\n"
-    write_file(
-      "family.txt",
-      "household A\n{any_hour}household B\n{any_hour}{kathmandu}away 2027-01-08..2027-01-20",
-    )
+  with_family(always_free + kathmandu + "away 2027-01-08..2027-01-20", () => {
     expect run_command("plan --now 2027-01-07T08:01:00Z").stdout.contains("2027-01-08 09:00 UTC")
   })
 }
 
 test "nothing is saved if too many households are away" with scenarios {
-  with_example(() => {
-    var text = example_file()
-    for name in ["Beirut", "Montreal", "Sydney"] {
-      text = text.replace("household {name}\n", "household {name}\naway 2027-01-01..2027-01-31\n")
-    }
+  var text = example_file()
+  for name in ["Beirut", "Montreal", "Sydney"] {
+    text = add_lines(text, name, "away 2027-01-01..2027-01-31")
+  }
 
-    write_file("family.txt", text)
-    period = "7 days from 2027-01-08 08:00 UTC"
+  with_family(text, () => {
     expect run_command(plan_next_week)
-      == failure(1, "too many households are away in the {period}: Beirut, Montreal, Sydney")
+      == failure(1, "too many households are away in the {next_week}: Beirut, Montreal, Sydney")
     expect read_file("calls.json") is none
   })
 }
 
-fn out_of_reach(reasons: Str) -> CommandResult {
-  period = "7 days from 2027-01-08 08:00 UTC"
-  failure(1, "no call can reach everyone in the {period}; {reasons}; {advice}")
-}
-
 test "a refusal names those who are partly away" with scenarios {
-  with_example(() => {
-    beirut_away = example_with("Beirut", "away 2027-01-01..2027-01-14")
-    write_file("family.txt", beirut_away + "away 2027-01-09..2027-01-31\n")
-    expect run_command(plan_next_week) == out_of_reach("partly away: Beirut, Sydney")
+  text = example_with("Beirut", "away 2027-01-01..2027-01-14")
+  with_family(add_lines(text, "Sydney", "away 2027-01-09..2027-01-31"), () => {
+    expect run_command(plan_next_week) == no_plan(next_week, "partly away: Beirut, Sydney")
   })
 }
 
 test "a refusal names those with no possible hour, and not the excused" with scenarios {
-  with_example(() => {
-    text = example_with("Beirut", "away 2027-01-01..2027-01-31").replace(
-      "household Montreal\n",
-      "household Montreal\non 2027-01-01..2027-01-31 00-24 impossible\n",
-    )
-    write_file("family.txt", text + "away 2027-01-12\n")
+  var text = example_with("Beirut", "away 2027-01-01..2027-01-31")
+  text = add_lines(text, "Montreal", "on 2027-01-01..2027-01-31 00-24 impossible")
+  text = add_lines(text, "Sydney", "away 2027-01-12")
+  with_family(text, () => {
     expect run_command(plan_next_week)
-      == out_of_reach("partly away: Sydney; no possible hour: Montreal")
+      == no_plan(next_week, "partly away: Sydney; no possible hour: Montreal")
   })
 }
 
 test "a refusal goes by the search's first and last minutes" with scenarios {
-  with_example(() => {
-    write_file(
-      "family.txt",
-      """
-        household A
-        clock UTC+00:00
-        hours daily 09-10 0
-        away 2027-01-10
-        household B
-        clock UTC+00:00
-        hours sun 00-01 0
-        household C
-        clock UTC+00:00
-        hours daily 15-16 0
-        away 2027-01-08
-        """,
-    )
+  text = """
+    household A
+    clock UTC+00:00
+    hours daily 09-10 0
+    away 2027-01-10
+    household B
+    clock UTC+00:00
+    hours sun 00-01 0
+    household C
+    clock UTC+00:00
+    hours daily 15-16 0
+    away 2027-01-08
+    """
+  with_family(text, () => {
     (from, reasons) = each(
       ("08 23:59", "partly away: C; no possible hour: B"),
       ("09 00:00", "no possible hour: B"),
       ("09 00:01", "partly away: A"),
     )
     now = time.parse("2027-01-{from.replace(" ", "T")}:00Z") else panic("it's a time")
-    period = "1 day from 2027-01-{from} UTC"
     expect run_command("plan --days 1 --now {now - 24h}")
-      == failure(1, "no call can reach everyone in the {period}; {reasons}; {advice}")
+      == no_plan("1 day from 2027-01-{from} UTC", reasons)
   })
 }
 
 test "a household's clock table is checked though it would be excused" with scenarios {
-  with_example(() => {
-    write_file("family.txt", example_with("Montreal", "away 2028-01-01..2028-12-31"))
+  with_family(example_with("Montreal", "away 2028-01-01..2028-12-31"), () => {
     expect run_command("plan --from 2028-03-05 --days 8 --now 2028-03-01T00:00:00Z")
       == failure(1, "Montreal's table of clock changes has to reach Sunday 12 March 2028")
   })
@@ -756,25 +757,14 @@ test "a household's clock table is checked though it would be excused" with scen
 
 test "a record in which nobody was excused keeps its old form" with scenarios {
   with_example(() => {
-    guests = `{"beirut":0,"montreal":2,"são paulo":0,"sydney":2}`
-    saved = json.pretty(`{"calls":[{"start":29991600,"invited":` + guests + `}]}`) + "\n"
+    old_form =
+      `{"calls":[{"start":29991600,"invited":{"beirut":0,"montreal":2,"são paulo":0,"sydney":2}}]}`
+    saved = json.pretty(old_form) + "\n"
     expect run_command(plan_saturday).exit_code == 0
     expect read_file("calls.json") == saved
     write_file("old.json", saved)
     expect run_command("invite --calls old.json") == CommandResult { stdout: first_invitation }
   })
-}
-
-// Writes a record of past calls. Each has its start, and the points of those who came, as JSON.
-fn write_past_calls(calls: [(Int, Str)]) {
-  entries =
-    calls.map(((start, came)) => `{"start":` + "{start},\"invited\":{came},\"came\":{came}" + `}`)
-  write_file("calls.json", `{"calls":[` + entries.join(",") + `]}`)
-}
-
-fn write_three_late_nights_for_sydney() {
-  came = `{"beirut":0,"montreal":0,"são paulo":0,"sydney":1}`
-  write_past_calls([(30183120, came), (30193200, came), (30203280, came)])
 }
 
 fn missing_warning(id: Str) -> Text { "turns: {id} is in the record, but not in the family file\n" }
@@ -827,10 +817,13 @@ test "a respelled household gets its points back as README.md says" with scenari
 test "a plan warns of those who came to the last ten calls, counting canceled ones" with scenarios {
   with_example(() => {
     // The numbers count, and not the times.
-    var calls: List<(Int, Str)> = [(9000, `{"paris":1,"rio":0}`), (8000, `{"rio":0,"beirut":0}`)]
+    var calls: List<SavedCall> = [
+      past_call(9000, [("paris", 1), ("rio", 0)]),
+      past_call(8000, [("rio", 0), ("beirut", 0)]),
+    ]
     (canceled, ids): (Int, List<Text>) = each((8, ["paris", "rio"]), (9, ["rio"]), (10, []))
-    calls.grow_by(canceled, (7000, `{}`))
-    write_past_calls(calls)
+    calls.grow_by(canceled, past_call(7000, []))
+    write_calls(calls)
     expect run_command(plan_next_week) == CommandResult {
       stdout: first_invitation.replace("call 1,", "call {canceled + 3},"),
       stderr: ids.map(id => missing_warning(id)).join(""),
@@ -848,6 +841,11 @@ test "a plan doesn't warn of one that's excused, or that was invited and didn't 
     result = run_command(plan_second_week)
     expect result.stderr == "" and result.stdout.ends_with("Away, so not invited: Sydney.\n")
   })
+}
+
+fn write_three_late_nights_for_sydney() {
+  guests: List<(Text, Int)> = [("beirut", 0), ("montreal", 0), ("são paulo", 0), ("sydney", 1)]
+  write_calls([30183120, 30193200, 30203280].map(start => past_call(start, guests)))
 }
 
 const plan_in_june = "plan --now 2027-06-10T08:00:00Z"
@@ -903,47 +901,49 @@ test "the largest allowance changes nothing while all have borne the same" with 
 }
 
 test "an allowance spares equals together, and the excused don't count" with scenarios {
-  with_example(() => {
-    write_file(
-      "family.txt",
-      """
-        household Beirut
-        clock UTC+02:00
-        hours daily 11-12 2
-        hours daily 12-13 0
-        hours daily 13-14 1
-        hours daily 14-15 2
-        hours daily 15-16 0
-        household Montreal
-        clock UTC-05:00
-        hours daily 04-05 2
-        hours daily 05-06 3
-        hours daily 06-07 1
-        hours daily 07-08 0
-        hours daily 08-09 0
-        household São Paulo
-        clock UTC-03:00
-        hours daily 06-07 0
-        hours daily 07-08 2
-        hours daily 08-09 3
-        hours daily 09-10 2
-        hours daily 10-11 0
-        household Sydney
-        clock UTC+11:00
-        hours daily 20-21 0
-        hours daily 21-22 0
-        hours daily 22-23 1
-        hours daily 23-24 3
-        hours daily 00-01 8
-        household Kathmandu
-        clock UTC+05:45
-        hours daily 08-22 0
-        away 2027-01-05..2027-01-31
-        """,
-    )
-    write_past_calls([
-      (29981520, `{"beirut":4,"montreal":4,"são paulo":1,"sydney":0,"kathmandu":9}`),
-    ])
+  text = """
+    household Beirut
+    clock UTC+02:00
+    hours daily 11-12 2
+    hours daily 12-13 0
+    hours daily 13-14 1
+    hours daily 14-15 2
+    hours daily 15-16 0
+    household Montreal
+    clock UTC-05:00
+    hours daily 04-05 2
+    hours daily 05-06 3
+    hours daily 06-07 1
+    hours daily 07-08 0
+    hours daily 08-09 0
+    household São Paulo
+    clock UTC-03:00
+    hours daily 06-07 0
+    hours daily 07-08 2
+    hours daily 08-09 3
+    hours daily 09-10 2
+    hours daily 10-11 0
+    household Sydney
+    clock UTC+11:00
+    hours daily 20-21 0
+    hours daily 21-22 0
+    hours daily 22-23 1
+    hours daily 23-24 3
+    hours daily 00-01 8
+    household Kathmandu
+    clock UTC+05:45
+    hours daily 08-22 0
+    away 2027-01-05..2027-01-31
+    """
+  with_family(text, () => {
+    borne: List<(Text, Int)> = [
+      ("beirut", 4),
+      ("montreal", 4),
+      ("são paulo", 1),
+      ("sydney", 0),
+      ("kathmandu", 9),
+    ]
+    write_calls([past_call(29981520, borne)])
     expect run_command("{plan_saturday} --days 1 --extra 3").stdout == """
       You're invited to family call 2, for an hour from 2027-01-09 12:00 UTC.
         Beirut     Saturday 9 January 2027  14:00 (UTC+02:00)  2 points
@@ -958,29 +958,26 @@ test "an allowance spares equals together, and the excused don't count" with sce
 }
 
 test "there's one allowance for two linked calls" with scenarios {
-  with_example(() => {
-    write_file(
-      "family.txt",
-      """
-        household Beirut
-        clock UTC+02:00
-        hours daily 07-08 2
-        hours daily 08-09 1
-        hours daily 20-21 2
-        hours daily 21-22 0
-        household Montreal
-        clock UTC-05:00
-        hours daily 13-14 0
-        hours daily 14-15 4
-        household Sydney
-        clock UTC+11:00
-        hours daily 16-17 0
-        hours daily 17-18 2
-        """,
-    )
-    write_past_calls([
-      (29981100, `{"beirut":2,"sydney":0}`),
-      (29981880, `{"beirut":2,"montreal":0}`),
+  text = """
+    household Beirut
+    clock UTC+02:00
+    hours daily 07-08 2
+    hours daily 08-09 1
+    hours daily 20-21 2
+    hours daily 21-22 0
+    household Montreal
+    clock UTC-05:00
+    hours daily 13-14 0
+    hours daily 14-15 4
+    household Sydney
+    clock UTC+11:00
+    hours daily 16-17 0
+    hours daily 17-18 2
+    """
+  with_family(text, () => {
+    write_calls([
+      past_call(29981100, [("beirut", 2), ("sydney", 0)]),
+      past_call(29981880, [("beirut", 2), ("montreal", 0)]),
     ])
     expect run_command("{plan_saturday} --days 1 --extra 2").stdout == """
       No single hour works for everyone, so there are two linked calls.
