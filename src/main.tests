@@ -1,8 +1,9 @@
 // These tests run the real main on a simulated machine.
 import json { Json }
 import server/scenarios { CommandResult, read_file, run_command, write_file }
-import ./model
 import ./samples { example_file }
+
+pub fn with_no_files(scene: fn()) { scenarios.run(main, autostart: false, scene) }
 
 // Runs a scene on a machine that has this family file, and no record yet.
 fn with_family(text: Str, scene: fn()) {
@@ -1012,101 +1013,6 @@ test "only plan takes an allowance" with scenarios {
     result = run_command("{command} --extra 1 {after_the_call}")
     expect result.exit_code == 2 and result.stdout == "" and result.stderr.contains("--extra")
     expect read_file("calls.json") == saved
-  })
-}
-
-test "the command agrees with a slow model" with scenarios {
-  set_time_limit(480s)
-  var seen = List<Text>()
-  with_example(() => {
-    for seed in 0..400 {
-      seen.append(model.compare_with_model(seed, has_dates: false))
-    }
-  })
-
-  // The families have to be varied enough to try all of these.
-  kinds = [
-    "0 calls",
-    "1 calls",
-    "2 calls",
-    "uninvited",
-    "uninvited, at a possible hour",
-    "on two calls at once",
-    "after the first day",
-    "off the UTC hour",
-    "after the clocks go back",
-    "at a clock change",
-  ]
-
-  expect kinds.filter(kind => seen.count(each => each == kind) < 100) == []
-}
-
-test "the command agrees with the model when households mark dates and go away" with scenarios {
-  set_time_limit(480s)
-  var seen = List<Text>()
-  with_example(() => {
-    for seed in 0..500 { seen.append(model.compare_with_model(seed, has_dates: true)) }
-  })
-
-  kinds = [
-    "0 calls, without someone",
-    "1 calls, without someone",
-    "2 calls, without someone",
-    "too many away",
-    "partly away",
-    "partly away, excused",
-    "came while away",
-    "refused, naming partly away",
-    "refused, naming no possible hour",
-    "refused, naming partly away and no possible hour",
-  ]
-
-  expect kinds.filter(kind => seen.count(each => each == kind) < 20) == []
-}
-
-test "the command agrees with the model when the family pays more" with scenarios {
-  set_time_limit(480s)
-  var seen = List<Text>()
-  with_example(() => {
-    for seed in 0..300 {
-      seen.append(model.compare_with_model(seed, has_dates: seed % 2 == 0, has_extra: true))
-    }
-  })
-
-  kinds = [
-    "1 calls, for all of the allowance",
-    "1 calls, for some of the allowance",
-    "2 calls, for all of the allowance",
-    "2 calls, for some of the allowance",
-    "paid more, without someone",
-  ]
-
-  expect kinds.filter(kind => seen.count(each => each == kind) < 10) == []
-}
-
-test "the command agrees with the model when households are renamed" with scenarios {
-  set_time_limit(480s)
-  var seen = List<Text>()
-  with_example(() => {
-    for seed in 0..200 {
-      seen.append(model.compare_with_model(seed, has_dates: seed % 2 == 0, has_renames: true))
-    }
-  })
-
-  kinds = ["0 missing", "1 missing", "2 missing", "missing for nine calls", "missing for ten calls"]
-  expect kinds.filter(kind => seen.count(each => each == kind) < 5) == []
-}
-
-// `stet test --for` keeps trying new families here.
-test "the command agrees with the model on any seed" (
-  seed: u32,
-  has_dates: Bool,
-  has_extra: Bool,
-  has_renames: Bool,
-) with scenarios {
-  set_time_limit(120s)
-  with_example(() => {
-    _ = model.compare_with_model(seed, has_dates, has_extra, has_renames)
   })
 }
 

@@ -1,11 +1,9 @@
 // A slow model of the whole command, which follows README.md's words. It calls none of the
-// program's code, and has its own calendar. main.tests compares the two on generated families.
+// program's code, and has its own calendar. comparisons.tests compares the two.
 import json { Json }
-import random
-import server/scenarios { read_file, run_command, write_file }
 
 // Times are in minutes from the start of Wednesday 1 December 2027, in UTC.
-const minutes_before_origin = 21_153 * 1440
+pub const minutes_before_origin = 21_153 * 1440
 
 const weekdays: [Str; 7] = [
   "Wednesday", "Thursday", "Friday", "Saturday", "Sunday", "Monday", "Tuesday",
@@ -29,7 +27,7 @@ fn month_and_day(time: Int) -> (Month, Int) {
   panic("the model's calendar has run out")
 }
 
-fn short_date(time: Int) -> Text {
+pub fn short_date(time: Int) -> Text {
   (month, day) = month_and_day(time)
   "{month.year}-{month.number.zero_pad(2)}-{day.zero_pad(2)}"
 }
@@ -39,7 +37,7 @@ fn long_date(time: Int) -> Text {
   "{weekdays[time / 1440 % 7]} {day} {month.title} {month.year}"
 }
 
-fn face(time: Int) -> Text { "{(time / 60 % 24).zero_pad(2)}:{(time % 60).zero_pad(2)}" }
+pub fn face(time: Int) -> Text { "{(time / 60 % 24).zero_pad(2)}:{(time % 60).zero_pad(2)}" }
 
 fn utc(time: Int) -> Text { "{short_date(time)} {face(time)} UTC" }
 
@@ -52,10 +50,10 @@ fn in_points(points: Int) -> Text {
 }
 
 // The clocks move by this many minutes, forward or back.
-data Shift { at: Int, by: Int }
+pub data Shift { at: Int, by: Int }
 
 // An `on` line, or an `away` line if it has no hours. Its dates are midnights on the wall.
-data Dated { first: Int, last: Int, hours: (Int, Int)?, rating: Int? }
+pub data Dated { first: Int, last: Int, hours: (Int, Int)?, rating: Int? }
 
 fn rating_text(rating: Int?) -> Text {
   if rating is some(points) { "{points}" } else { "impossible" }
@@ -79,7 +77,7 @@ fn Dated.covers(self, wall: Int) -> Bool {
 
 // A household rates each three hours of its week, from the start of Wednesday. Its offset and its
 // shifts are all in whole quarters of an hour.
-data Home {
+pub data Home {
   name: Text,
   first_offset: Int,
   shifts: List<Shift>,
@@ -91,7 +89,7 @@ fn Home.offset(self, time: Int) -> Int {
   @first_offset + @shifts.sum(shift => if shift.at <= time { shift.by } else { 0 })
 }
 
-fn Home.text(self) -> Text {
+pub fn Home.text(self) -> Text {
   var text = "household {@name}\nclock {zone(@first_offset)}\n"
   for shift in @shifts {
     wall = shift.at + @offset(shift.at - 1)
@@ -106,7 +104,7 @@ fn Home.text(self) -> Text {
   text + @dated.map(line => line.text()).join("")
 }
 
-fn Home.is_away(self, time: Int) -> Bool {
+pub fn Home.is_away(self, time: Int) -> Bool {
   @dated.any(line => line.hours is none and line.covers(time + @offset(time)))
 }
 
@@ -118,7 +116,7 @@ fn Home.rating(self, time: Int) -> Int? {
   if given.has(none) { none } else { given.filter_map(rating => rating).max() }
 }
 
-fn Home.points(self, start: Int) -> Int? {
+pub fn Home.points(self, start: Int) -> Int? {
   var worst = 0
   for minute in [0, 15, 30, 45, 59] { worst = max(worst, try @rating(start + minute)) }
   worst
@@ -136,23 +134,23 @@ fn Home.has_no_hour(self, from: Int, days: Int) -> Bool {
   search(from, days).all(time => @points(time) is none)
 }
 
-fn Home.is_excused(self, from: Int, days: Int) -> Bool {
+pub fn Home.is_excused(self, from: Int, days: Int) -> Bool {
   @is_partly_away(from, days) and @has_no_hour(from, days)
 }
 
 // These have the form of calls.json, and a household's id there is its name in lower case.
-data Call {
+pub data Call {
   start: Int,
   invited: Map<Text, Int>,
   came: Map<Text, Int>? = none,
   excused: List<Text>? = none,
 }
 
-data Saved is Json { calls: List<Call> }
+pub data Saved is Json { calls: List<Call> }
 
-data Family { homes: List<Home>, calls: List<Call> = [] }
+pub data Family { homes: List<Home>, calls: List<Call> = [] }
 
-fn Home.id(self) -> Text { @name.lower_ascii() }
+pub fn Home.id(self) -> Text { @name.lower_ascii() }
 
 fn Family.name_of(self, id: Str) -> Text {
   @homes.first_where(home => home.id() == id)?.name else id
@@ -163,7 +161,7 @@ fn Family.borne(self, id: Str) -> Int {
 }
 
 // Lists those who came to a call with this number or a later one, and aren't in the family.
-fn Family.strangers(self, first_number: Int) -> List<Text> {
+pub fn Family.strangers(self, first_number: Int) -> List<Text> {
   var ids = List<Text>()
   for index, call in @calls {
     came = call.came else continue
@@ -180,6 +178,20 @@ fn Family.last_spoke(self, a: Home, b: Home) -> Int {
   together =
     @calls.filter(call => call.came is some(came) and came.has(a.id()) and came.has(b.id()))
   together.map(call => call.start).max() else -1
+}
+
+// Lists what a plan that's made now would warn of.
+pub fn Family.warnings(self) -> List<Text> {
+  next_number = @calls.size + 1
+  @strangers(first_number: next_number - 10)
+    .map(id => "turns: {id} is in the record, but not in the family file\n")
+}
+
+// The options of a `plan` command. Its first day is a midnight in UTC.
+pub data Request { now: Int, first_day: Int?, days: Int, extra: Int? }
+
+pub fn Request.from(self) -> Int {
+  if @first_day is some(midnight) { max(midnight, @now) } else { @now + 1440 }
 }
 
 // A time for a call, and what it would cost each household.
@@ -245,7 +257,7 @@ fn demerits(plan: [Option], borne: [Int], last_spoke: Map<(Int, Int), Int>) -> L
 }
 
 // Adds the best plan's calls, if there is one, and returns how many it has.
-fn Family.plan(edit self, from: Int, days: Int, extra: Int?) -> Int {
+pub fn Family.plan(edit self, from: Int, days: Int, extra: Int?) -> Int {
   excused = @homes.filter(home => home.is_excused(from, days)).map(home => home.name)
   var rest = Family { homes: @homes.filter(home => not excused.has(home.name)), calls: @calls }
   if rest.homes.size < 2 { return 0 }
@@ -287,7 +299,7 @@ fn Family.plan_for_all(edit self, from: Int, days: Int, extra: Int?) -> Int {
 }
 
 // Says why these days have no plan.
-fn Family.refusal(self, from: Int, days: Int) -> Text {
+pub fn Family.refusal(self, from: Int, days: Int) -> Text {
   var excused = List<Text>(), away = List<Text>(), busy = List<Text>()
   for home in @homes {
     match (home.is_partly_away(from, days), home.has_no_hour(from, days)) {
@@ -309,7 +321,7 @@ fn Family.refusal(self, from: Int, days: Int) -> Text {
   text + "see `turns hours DATE`\n"
 }
 
-fn Family.invitation(self) -> Text {
+pub fn Family.invitation(self) -> Text {
   open = @calls.filter(call => call.came is none)
   var text = ""
   if open is [first, second] {
@@ -337,7 +349,7 @@ fn Family.invitation(self) -> Text {
 }
 
 // Whether a call is open, and all the guests of the open calls can still come.
-fn Family.can_invite(self) -> Bool {
+pub fn Family.can_invite(self) -> Bool {
   open = @calls.filter(call => call.came is none)
   not open.is_empty() and open.all(call => {
     @homes.all(home => not call.invited.has(home.id()) or home.points(call.start) is not none)
@@ -348,8 +360,18 @@ fn Family.is_waiting(self, id: Str) -> Bool {
   @calls.any(call => call.came is none and call.invited.has(id))
 }
 
+// Whether the household came to another call that overlaps this one.
+pub fn Family.is_elsewhere(self, home: Home, index: Int) -> Bool {
+  others = @calls[..index] + @calls[index + 1..]
+  others.any(call => {
+    (call.start - @calls[index].start).abs() < 60
+      and call.came is some(came)
+      and came.has(home.id())
+  })
+}
+
 // Records who came, and returns what should be said about it.
-fn Family.settle(edit self, index: Int, guests: [Home]) -> Text {
+pub fn Family.settle(edit self, index: Int, guests: [Home]) -> Text {
   call = @calls[index]
   var came = Map<Text, Int>(), text = "Call {index + 1}, at {utc(call.start)}, is recorded.\n"
   for home in guests {
@@ -383,7 +405,7 @@ fn Family.settle(edit self, index: Int, guests: [Home]) -> Text {
 }
 
 // This is only right once every call is settled.
-fn Family.status(self) -> Text {
+pub fn Family.status(self) -> Text {
   var text = "Borne so far, most first:\n", silences = List<(Int, Text)>()
   strangers = @strangers(first_number: 1)
   for id in (@homes.map(home => home.id()) + strangers).sorted_by(each => -@borne(each)) {
@@ -404,7 +426,7 @@ fn Family.status(self) -> Text {
   text + "No call is open."
 }
 
-fn Family.hours(self, midnight: Int) -> Text {
+pub fn Family.hours(self, midnight: Int) -> Text {
   var text = "Local times and points on {long_date(midnight)} (UTC). A dash means impossible.\n"
   text += "UTC {@homes.map(home => home.name).join(" ")}"
   for start in midnight..midnight + 1440 by 60 {
@@ -417,301 +439,4 @@ fn Family.hours(self, midnight: Int) -> Text {
   }
 
   text
-}
-
-fn pick(edit rng: random.Rng, choices: [Int]) -> Int { choices[rng.below(choices.size)] }
-
-// A flexible household has more possible hours, so that an allowance has more to choose from.
-fn random_rating(edit rng: random.Rng, is_flexible: Bool) -> Int? {
-  if rng.chance(if is_flexible { 0.35 } else { 0.55 }) { none } else { rng.below(3) }
-}
-
-// Most of a household's days are alike, which gives the ties that the preferences have to break.
-fn random_ratings(edit rng: random.Rng, is_flexible: Bool) -> List<Int?> {
-  var ratings = List<Int?>()
-  for part in 0..56 {
-    ratings.push(
-      if part < 8 or rng.chance(0.1) {
-        random_rating(edit rng, is_flexible)
-      } else {
-        ratings[part % 8]
-      }
-    )
-  }
-
-  ratings
-}
-
-// Returns a few lines about the days around this time. They often overlap.
-fn random_dated(edit rng: random.Rng, now: Int) -> List<Dated> {
-  var lines = List<Dated>()
-  for _ in 0..rng.below(6) {
-    first = (now / 1440 - 2 + rng.below(6)) * 1440
-    last = first + pick(edit rng, [0, 0, 1, 2, 5]) * 1440
-    from = rng.below(24)
-    until = if rng.chance(0.1) { 24 } else { (from + 1 + rng.below(23)) % 24 }
-    hours: (Int, Int)? = if rng.chance(0.2) { none } else { (from, until) }
-    lines.push(Dated {
-      first,
-      last,
-      hours,
-      rating: if rng.chance(0.25) { none } else { rng.below(5) },
-    })
-  }
-
-  lines
-}
-
-fn random_home(edit rng: random.Rng, name: Str, first_day: Int, is_flexible: Bool) -> Home {
-  var shifts = List<Shift>(), at = first_day
-  for _ in 0..rng.below(4) {
-    at += 180 + 30 * rng.below(200)
-    shifts.push(Shift { at, by: pick(edit rng, [-60, -60, -30, 30, 60, 60]) })
-  }
-
-  first_offset = pick(edit rng, [-720, -480, -300, -210, -180, 0, 120, 345, 600, 660, 840])
-  Home { name, first_offset, shifts, ratings: random_ratings(edit rng, is_flexible) }
-}
-
-// The model doesn't line up its columns, or leave blank lines.
-fn words_by_line(text: Str) -> List<Text> {
-  text.lines().filter(line => not line.is_blank()).map(line => line.words().list().join(" "))
-}
-
-fn Family.write_file(self) {
-  write_file("family.txt", @homes.map(home => home.text()).join(""))
-}
-
-fn Family.expect_command(
-  self,
-  command: Str,
-  now: Int,
-  exit_code: Int,
-  output: Str,
-  errors: Str = "",
-) {
-  result = run_command("{command} --now {short_date(now)}T{face(now)}:00Z")
-  expect (result.exit_code, words_by_line(result.stdout)) == (exit_code, words_by_line(output))
-  if exit_code == 0 or not errors.is_empty() { expect result.stderr == errors }
-  saved = json.decode<Saved>(read_file("calls.json") else `{"calls":[]}`)
-  expect saved.calls.map(call => Call { ..call, start: call.start - minutes_before_origin })
-    == @calls
-}
-
-// Plans, expects the program to do the same, and returns how many calls were added.
-fn Family.expect_plan(edit self, command: Str, now: Int, from: Int, days: Int, extra: Int?) -> Int {
-  next_number = @calls.size + 1
-  warnings = @strangers(first_number: next_number - 10)
-    .map(id => "turns: {id} is in the record, but not in the family file\n")
-  count = @plan(from, days, extra)
-  if count == 0 {
-    @expect_command(command, now, 1, "", @refusal(from, days))
-  } else {
-    @expect_command(command, now, 0, @invitation(), warnings.join(""))
-  }
-
-  count
-}
-
-// Returns a word for each notable thing that happened.
-fn Family.settle_at_random(edit self, edit rng: random.Rng, index: Int, now: Int) -> List<Text> {
-  var guests = List<Home>(), seen = List<Text>()
-  for home in @homes {
-    is_invited = @calls[index].invited.has(home.id())
-    if rng.chance(if is_invited { 0.75 } else { 0.3 }) {
-      guests.push(home)
-      if not is_invited {
-        is_possible = home.points(@calls[index].start) is not none
-        seen.push_unique(if is_possible { "uninvited, at a possible hour" } else { "uninvited" })
-        if home.is_away(@calls[index].start) { seen.push_unique("came while away") }
-      }
-    }
-  }
-
-  verb = if guests.is_empty() { "cancel" } else { "record" }
-  flag = if @calls[index].came is none { "" } else { "--correct" }
-  command = "{verb} {index + 1} {guests.map(home => home.name).join(" ")} {flag}"
-  if guests.any(home => @is_elsewhere(home, index)) {
-    @expect_command(command, now, 1, "")
-    if @calls[index].came is none { @cancel(index, now) }
-    return ["on two calls at once"]
-  }
-
-  output = @settle(index, guests)
-  @expect_command(command, now, 0, output)
-  seen
-}
-
-fn Family.is_elsewhere(self, home: Home, index: Int) -> Bool {
-  others = @calls[..index] + @calls[index + 1..]
-  others.any(call => {
-    (call.start - @calls[index].start).abs() < 60
-      and call.came is some(came)
-      and came.has(home.id())
-  })
-}
-
-fn Family.cancel(edit self, index: Int, now: Int) {
-  output = @settle(index, [])
-  @expect_command("cancel {index + 1}", now, 0, output)
-}
-
-fn Family.redraw_dates(edit self, edit rng: random.Rng, now: Int) {
-  for edit home in @homes {
-    if rng.chance(0.6) { home.dated = random_dated(edit rng, now) }
-  }
-}
-
-// Some households gain or lose an accent, and some only change their case. Returns a word for each
-// notable thing that the next plan will find.
-fn Family.rename_at_random(edit self, edit rng: random.Rng) -> List<Text> {
-  for edit home in @homes {
-    if rng.chance(0.1) {
-      home.name = if home.name.ends_with("é") { home.name.replace("é", "") } else { "{home.name}é" }
-    } else if rng.chance(0.1) {
-      home.name = home.name.upper_ascii()
-    }
-  }
-
-  @write_file()
-  recent = @strangers(first_number: @calls.size - 9).size
-  var seen: List<Text> = ["{recent} missing"]
-  if @strangers(first_number: @calls.size - 8).size < recent { seen.push("missing for nine calls") }
-  if @strangers(first_number: @calls.size - 10).size > recent { seen.push("missing for ten calls") }
-  seen
-}
-
-// Has a family of three to five plan six times, and expects the program to print and save what the
-// model does. Only with `has_dates` does it have `on` and `away` lines, only with `has_extra` does
-// it use `--extra`, and only with `has_renames` do its names change. Returns a word for each
-// notable thing that happened.
-pub fn compare_with_model(
-  seed: Int,
-  has_dates: Bool,
-  has_extra: Bool = false,
-  has_renames: Bool = false,
-) -> List<Text> {
-  var rng = random.new(seed), family = Family { homes: [] }, seen = List<Text>()
-  var now = (20 + rng.below(75)) * 1440 + rng.below(1440)
-  for name in ["Ada", "Bo", "Cy", "Di", "Ed"][..3 + rng.below(3)] {
-    family.homes.push(random_home(edit rng, name, now.round_up(1440), is_flexible: has_extra))
-  }
-
-  if has_dates { family.redraw_dates(edit rng, now) }
-  family.write_file()
-  write_file("calls.json", `{"calls":[]}`)
-  shown_day = now.round_up(1440) + rng.below(3) * 1440
-  family.expect_command("hours {short_date(shown_day)}", now, 0, family.hours(shown_day))
-  for _ in 0..6 {
-    days = pick(edit rng, [1, 1, 2, 3])
-    var command = "plan --days {days}", from = now + 1440
-    if rng.chance(0.5) {
-      day = (now / 1440 + rng.below(2)) * 1440
-      command += " --from {short_date(day)}"
-      from = max(day, now)
-    }
-
-    var extra: Int? = none
-    if has_extra {
-      allowance = pick(edit rng, [0, 1, 1, 2, 2, 3, 1_000_000])
-      command += " --extra {allowance}"
-      extra = allowance
-      seen.append(family.notable_payments(from, days, allowance))
-    }
-
-    if has_renames { seen.append(family.rename_at_random(edit rng)) }
-    count = family.expect_plan(command, now, from, days, extra)
-    seen.push("{count} calls")
-    if has_dates { seen.append(family.notable_absences(from, days, count)) }
-
-    // Canceling the calls and asking again gives the same times, under new numbers.
-    if rng.chance(0.35) {
-      for index in family.calls.size - count..family.calls.size { family.cancel(index, now) }
-      _ = family.expect_plan(command, now, from, days, extra)
-    }
-
-    // Some households rate their hours afresh before the calls take place.
-    for edit home in family.homes {
-      if rng.chance(0.25) {
-        home.ratings = random_ratings(edit rng, is_flexible: has_extra)
-      }
-    }
-
-    if has_dates { family.redraw_dates(edit rng, now + 1440) }
-    family.write_file()
-    if family.can_invite() {
-      family.expect_command("invite", now, 0, family.invitation())
-    } else {
-      family.expect_command("invite", now, 1, "")
-    }
-
-    for index in family.calls.size - count..family.calls.size {
-      call = family.calls[index]
-      seen.append(family.notable(call, from))
-      now = call.start + rng.below(300)
-      seen.append(family.settle_at_random(edit rng, index, now))
-    }
-
-    if count == 0 { now += 1440 }
-    if not family.calls.is_empty() and rng.chance(0.4) {
-      seen.append(family.settle_at_random(edit rng, rng.below(family.calls.size), now))
-    }
-  }
-
-  family.expect_command("status", now, 0, family.status())
-  seen
-}
-
-fn Family.notable(self, call: Call, from: Int) -> List<Text> {
-  var seen = List<Text>()
-  if call.start >= from + 1440 { seen.push("after the first day") }
-  if call.start % 60 != 0 { seen.push("off the UTC hour") }
-  for home in @homes.filter(each => call.invited.has(each.id())) {
-    for shift in home.shifts {
-      if shift.by < 0 and from < shift.at <= call.start { seen.push("after the clocks go back") }
-      if (shift.at - call.start).abs() <= 60 { seen.push("at a clock change") }
-    }
-  }
-
-  seen
-}
-
-// Returns how many calls this allowance would give, and their points in total.
-fn Family.try_plan(self, from: Int, days: Int, extra: Int?) -> (Int, Int) {
-  var trial = copy self
-  count = trial.plan(from, days, extra)
-  (count, trial.calls.last_items(count).sum(call => call.invited.values().sum()))
-}
-
-fn Family.notable_payments(self, from: Int, days: Int, allowance: Int) -> List<Text> {
-  (count, usual) = @try_plan(from, days, none)
-  paid = @try_plan(from, days, allowance).1 - usual
-  if paid == 0 { return [] }
-  var seen: List<Text> = [
-    "{count} calls, for {if paid == allowance { "all" } else { "some" }} of the allowance",
-  ]
-  if @homes.any(home => home.is_excused(from, days)) { seen.push("paid more, without someone") }
-  seen
-}
-
-fn Family.notable_absences(self, from: Int, days: Int, count: Int) -> List<Text> {
-  var seen = List<Text>()
-  excused = @homes.count(home => home.is_excused(from, days))
-  if @homes.size - excused < 2 {
-    seen.push("too many away")
-  } else if excused > 0 {
-    seen.push("{count} calls, without someone")
-  }
-
-  if count == 0 {
-    refusal = @refusal(from, days)
-    named = ["partly away", "no possible hour"].filter(reason => refusal.contains(reason))
-    seen.push("refused, naming {named.join(" and ")}")
-  }
-
-  for home in @homes.filter(each => each.is_away(from) != each.is_away(from + days * 1440 - 1)) {
-    seen.push(if home.is_excused(from, days) { "partly away, excused" } else { "partly away" })
-  }
-
-  seen
 }
