@@ -37,3 +37,7 @@ test "the hour of the week agrees with the calendar" (minute: Minute) {
 }
 
 expect id_of("SÃO PAULO") == id_of("Sa\u{303}o Paulo")
+
+// Turkish pairs its dotted and dotless i differently from other languages.
+expect id_of("AYDIN") != id_of("Aydın")
+expect id_of("İzmir") != id_of("izmir")

@@ -1,7 +1,7 @@
 // What `hours` shows.
 import server/scenarios { run_command }
 import /src/clocks
-import /src/main { failure, with_example, with_family }
+import /src/main { failure, plan_next_week, with_example, with_family }
 
 with scenarios
 
@@ -69,5 +69,27 @@ test "hours doesn't guess at local times past the end of a clock table" {
     expect run_command("hours 2028-07-01")
       == failure(1, "Beirut's table of clock changes has to reach Sunday 2 July 2028")
     expect run_command("hours 2028-03-11").exit_code == 0
+  })
+}
+
+test "hours misses a lone free hour that's off the UTC hour, and plan finds it" {
+  text = """
+    household Beirut
+    clock UTC+02:00
+    hours daily 09-10 2
+    hours daily 10-11 0
+    household Delhi
+    clock UTC+05:30
+    hours daily 13-14 0
+    """
+  with_family(text, () => {
+    shown = run_command("hours 2027-01-09").stdout
+    expect shown.lines().count(line => line.ends_with(":30 -")) == 24
+    expect run_command(plan_next_week).stdout == """
+      You're invited to family call 1, for an hour from 2027-01-09 07:30 UTC.
+        Beirut  Saturday 9 January 2027  09:30 (UTC+02:00)  2 points
+        Delhi   Saturday 9 January 2027  13:00 (UTC+05:30)  0 points
+
+      """
   })
 }

@@ -1,6 +1,9 @@
 // What `invite` does once the family file has changed.
 import server/scenarios { CommandResult, run_command, write_file }
-import /src/main { example_with, failure, first_invitation, paris, plan_saturday, with_example }
+import /src/main {
+  example_with, failure, first_invitation, open_call, paris, plan_saturday, with_example,
+  with_family, write_calls,
+}
 import /src/samples { example_file }
 
 with scenarios
@@ -34,6 +37,16 @@ test "an invitation isn't repeated once a guest has ruled out its date" {
     )
     expect run_command("invite")
       == failure(1, "the family file no longer lets Montreal make call 1, so cancel it")
+  })
+}
+
+test "an invitation from an earlier run isn't repeated once its one hour is ruled out" {
+  with_family(example_with("Sydney", "on 2027-01-09 23-24 impossible"), () => {
+    write_calls([
+      open_call(29991600, [("beirut", 0), ("montreal", 2), ("são paulo", 0), ("sydney", 2)]),
+    ])
+    expect run_command("invite --now 2027-01-08T08:00:00Z")
+      == failure(1, "the family file no longer lets Sydney make call 1, so cancel it")
   })
 }
 

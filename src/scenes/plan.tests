@@ -63,6 +63,19 @@ test "a plan goes by the ratings of particular dates" {
   })
 }
 
+test "an on line for a whole day frees its night too" {
+  with_family(example_with("Sydney", "on 2027-01-10 00-24 1"), () => {
+    expect run_command(plan_next_week).stdout == """
+      You're invited to family call 1, for an hour from 2027-01-09 13:00 UTC.
+        Beirut     Saturday 9 January 2027  15:00 (UTC+02:00)  0 points
+        Montreal   Saturday 9 January 2027  08:00 (UTC-05:00)  0 points
+        São Paulo  Saturday 9 January 2027  10:00 (UTC-03:00)  0 points
+        Sydney     Sunday 10 January 2027   00:00 (UTC+11:00)  1 point
+
+      """
+  })
+}
+
 test "a plan gives a day's notice, unless it's asked for today" {
   with_example(() => {
     now = "--now 2027-01-09T12:30:00Z"
