@@ -23,7 +23,7 @@ None.
 - `--extra` may spend its whole allowance to save one point for the household that has borne the most, and all of it may fall on the one that has borne the next most. If all have borne the same, as at the first call, it changes nothing.
 - `invite` and `cancel` list the excused and the left out in the order that was saved with the plan, whatever has become of the family file. The excused keep the spelling that they had then, and are named while either linked call is open. One that's left out, and that the file no longer has, is spelled as the record spells it.
 - `invite` prints an open call's invitation even after the call's time has passed. A call whose invitation it refuses can still be recorded, if it went ahead.
-- An uninvited guest's points are fixed when it's first recorded, by its clock table as it stands, even past its `through` day. `on` lines don't count toward its worst weekly rating.
+- An uninvited guest's points are fixed when it's first recorded, and a correction that still names it keeps them. They go by its clock table as it stands, even past its `through` day. `on` lines don't count toward its worst weekly rating.
 - A household that came is charged even if nobody else did, and one that's on both linked calls is charged for each. News that it carries between them doesn't count as the others having spoken.
 - A record that already has a household on two calls that overlap opens, and keeps its totals. A correction may take it off one, or leave it there while it changes who else came.
 - The ten calls that `plan` looks back over for its warning are the ten highest numbers, so two linked calls count as two. The warnings come before the invitation, in the order in which those calls first name the households. A refused `plan` gives none.
