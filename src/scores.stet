@@ -75,6 +75,8 @@ pub fn best_single(slots: [Slot], fairness: Fairness) -> Slot? {
   prove every other in candidates { is_preferred(candidates[best], other, fairness) } by {
     (ours, theirs) = (candidates[best].charges(), other.charges())
     (least, rival) = (burden(ours, fairness), burden(theirs, fairness))
+
+    // Burdens compare as fairness does.
     lesser_burden_is_fairer(least, rival, ours, theirs, fairness)
   }
 

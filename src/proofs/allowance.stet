@@ -25,8 +25,6 @@ proof fn budgets_compare(family: [Household], record: Record, search: Search, lo
     }
 
     if cheap is :linked(a, b) and dear is :linked(c, d) {
-      prove slot_at(family, a.start) == a and slot_at(family, b.start) == b
-      prove slot_at(family, c.start) == c and slot_at(family, d.start) == d
       prove are_preferred((a, b), (c, d), Priorities(family, record, tight))
       prove are_preferred((c, d), (a, b), Priorities(family, record, loose))
     }

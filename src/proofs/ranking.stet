@@ -111,5 +111,7 @@ proof fn new_best_beats_all(
 
   scores_are_ordered(a, b, c)
   lesser_score_is_better(c, b, other, best, priorities)
+
+  // The new score is below the other's too, so the new calls are the better.
   lesser_score_is_better(a, c, new, other, priorities)
 }

@@ -38,6 +38,8 @@ proof fn ends_one_more(these: Link, those: Link, waiting: [Pair], longest: Pair)
   } by {
     // Neither count is above the other.
     silences_compare(these, those, waiting, earlier)
+
+    // The same argument, the other way around.
     silences_compare(those, these, waiting, earlier)
   }
 }
